@@ -1,0 +1,211 @@
+// The array bytecode. Each instruction computes one whole array of F32 pixels from earlier ones,
+// and no array changes once it has been computed.
+
+pub const bytes_per_pixel = 4
+
+// The upper limit keeps an array's size in bytes within an Int.
+pub type Extent = Int where 1 <= it <= 1 << 30
+
+// Pixels are laid out a row at a time.
+pub data Shape { rows: Extent, columns: Extent }
+
+pub const scalar = Shape { rows: 1, columns: 1 }
+
+pub fn Shape.pixels(self) -> Int { @rows * @columns }
+
+pub fn Shape.bytes(self) -> Int { @pixels() * bytes_per_pixel }
+
+pub Shape is Shown {
+  fn text(self) -> Text { "{@rows}x{@columns}" }
+}
+
+// The result of an instruction. Use it only with the program that it came from.
+pub type Value = index of Program.instructions
+
+pub type Unary = identity | negate | abs | sqrt
+
+// `less` and `equal` make a mask of 1s and 0s. `min` and `max` give NaN if either side is NaN.
+pub type Binary = add | subtract | multiply | divide | min | max | less | equal
+
+pub type Total = sum | min | max
+pub type Span = whole_image | each_row
+
+// One neighbor of a pixel. Beyond the image's edge, it reads the nearest pixel inside.
+pub data Tap { down: i32, right: i32, weight: F32 }
+
+pub data Window { top: Size, left: Size, shape: Shape }
+
+// An operand of `binary` or `select` that has one row or one column is repeated to fit the others.
+pub type Instruction =
+  | input(Shape)
+  | constant(F32)
+  | unary(Unary, Value)
+  | binary(Binary, Value, Value)
+  | select(Value, Value, Value)  // The second where the first isn't 0, and otherwise the third.
+  | total(Total, Span, Value)
+  | filter(Value, List<Tap>)  // The weighted sum of each pixel's neighbors.
+  | crop(Value, Window)
+
+pub type BadInstruction =
+  | unknown_value(Int)
+  | shapes_differ(Shape, Shape)
+  | window_outside(Window, Shape)
+  | no_taps
+  | too_many_bytes
+
+pub BadInstruction is Shown {
+  fn text(self) -> Text {
+    match self {
+      :unknown_value(number) => "this program has no value v{number}"
+      :shapes_differ(a, b) => "a {a} array can't be combined with a {b} one"
+      :window_outside(window, shape) =>
+        "a {window.shape} window at ({window.top}, {window.left}) isn't inside a {shape} array"
+      :no_taps => "a filter needs at least one tap"
+      :too_many_bytes => "the program would move more bytes than an Int can count"
+    }
+  }
+}
+
+// Visits the operands in order. One that's used twice is visited twice.
+pub fn Instruction.each_operand<E>(self, visit: fn(Value) fails E) fails E {
+  match self {
+    :input(_) | :constant(_) => {}
+    :unary(_, a) | :total(_, _, a) | :filter(a, _) | :crop(a, _) => visit(a)
+    :binary(_, a, b) => {
+      visit(a)
+      visit(b)
+    }
+    :select(mask, a, b) => {
+      visit(mask)
+      visit(a)
+      visit(b)
+    }
+  }
+}
+
+// Each instruction is checked as it's added, so every Program can be planned.
+pub type Program {
+  pub readonly instructions: List<Instruction> = [],
+  shapes: SideTable<Value, Shape> = SideTable(),
+  pub readonly inputs: List<Value> = [],
+  pub readonly outputs: List<Value> = [],
+  output_set: Set<Value> = Set(),
+
+  // The bytes of every operand and result. No count of bytes in a plan can be larger.
+  bytes_touched: Int = 0,
+}
+
+pub fn Program.new() -> Program { Program {} }
+
+pub fn Program.shape(self, value: Value) -> Shape { @shapes[value] }
+
+// A step is an instruction that needs a loop.
+pub fn Program.is_step(self, value: Value) -> Bool {
+  @instructions[value] is not :input(_) | :constant(_)
+}
+
+// Adds an instruction, and returns its result. One that's refused leaves the program as it was.
+pub fn Program.emit(edit self, take instruction: Instruction) -> Value fails BadInstruction {
+  var bytes = i128(@bytes_touched)
+  instruction.each_operand(operand => {
+    @check_known(operand)
+    bytes += @shape(operand).bytes()
+  })
+
+  shape = @result_shape(instruction)
+  @bytes_touched = Int.of(bytes + shape.bytes()) else fail :too_many_bytes
+  @instructions.push(instruction)
+  @shapes.push(shape)
+  value = Value.at(@instructions, @instructions.size - 1)
+  if @instructions[value] is :input(_) { @inputs.push(value) }
+  value
+}
+
+// Makes a value the program's next output.
+pub fn Program.output(edit self, value: Value) fails BadInstruction {
+  @check_known(value)
+
+  // Each output gets a buffer of its own, so anything that wouldn't have one is copied.
+  needs_copy = not @is_step(value) or @output_set.has(value)
+  output = if needs_copy { @emit(:unary(:identity, value)) } else { value }
+  @outputs.push(output)
+  @output_set.add(output)
+}
+
+fn Program.check_known(self, value: Value) fails BadInstruction {
+  if Int(value) >= @instructions.size { fail :unknown_value(Int(value)) }
+}
+
+fn Program.result_shape(self, instruction: Instruction) -> Shape fails BadInstruction {
+  match instruction {
+    :input(shape) => shape
+    :constant(_) | :total(_, :whole_image, _) => scalar
+    :total(_, :each_row, a) => Shape { rows: @shape(a).rows, columns: 1 }
+    :unary(_, a) => @shape(a)
+    :binary(_, a, b) => common_shape(@shape(a), @shape(b))
+    :select(mask, a, b) => common_shape(common_shape(@shape(mask), @shape(a)), @shape(b))
+    :filter(a, taps) => if taps.is_empty() { fail :no_taps } else { @shape(a) }
+    :crop(a, window) => {
+      if not window.is_inside(@shape(a)) { fail :window_outside(window, @shape(a)) }
+      window.shape
+    }
+  }
+}
+
+fn Window.is_inside(self, image: Shape) -> Bool {
+  @top + @shape.rows <= image.rows and @left + @shape.columns <= image.columns
+}
+
+fn common_shape(a: Shape, b: Shape) -> Shape fails BadInstruction {
+  if not extents_fit(a.rows, b.rows) or not extents_fit(a.columns, b.columns) {
+    fail :shapes_differ(a, b)
+  }
+
+  Shape { rows: max(a.rows, b.rows), columns: max(a.columns, b.columns) }
+}
+
+fn extents_fit(a: Extent, b: Extent) -> Bool { a == b or a == 1 or b == 1 }
+
+// The rest are shorthands for `emit`.
+
+pub fn Program.input(edit self, rows: Extent, columns: Extent) -> Value fails BadInstruction {
+  @emit(:input(Shape { rows, columns }))
+}
+
+pub fn Program.constant(edit self, number: F32) -> Value fails BadInstruction {
+  @emit(:constant(number))
+}
+
+pub fn Program.add(edit self, a: Value, b: Value) -> Value fails BadInstruction {
+  @emit(:binary(:add, a, b))
+}
+
+pub fn Program.subtract(edit self, a: Value, b: Value) -> Value fails BadInstruction {
+  @emit(:binary(:subtract, a, b))
+}
+
+pub fn Program.multiply(edit self, a: Value, b: Value) -> Value fails BadInstruction {
+  @emit(:binary(:multiply, a, b))
+}
+
+pub fn Program.divide(edit self, a: Value, b: Value) -> Value fails BadInstruction {
+  @emit(:binary(:divide, a, b))
+}
+
+pub fn Program.sum(edit self, image: Value, span: Span = :whole_image) -> Value
+    fails BadInstruction {
+  @emit(:total(:sum, span, image))
+}
+
+// Adds a sum, and its division by the number of pixels summed.
+pub fn Program.mean(edit self, image: Value, span: Span = :whole_image) -> Value
+    fails BadInstruction {
+  total = @sum(image, span)
+  count = @constant(F32(@shape(image).pixels() / @shape(total).pixels()))
+  @divide(total, count)
+}
+
+// Adds a filter in which each pixel takes the value of one neighbor.
+pub fn Program.shift(edit self, image: Value, down: i32, right: i32) -> Value fails BadInstruction {
+  @emit(:filter(image, [Tap { down, right, weight: 1.0 }]))
+}
