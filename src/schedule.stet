@@ -1,0 +1,54 @@
+// Which loop runs each step, and how steps read their operands.
+
+import ./bytecode { Program, Shape, Value }
+
+// The loop of an input, a constant, or a step that no output needs.
+pub const no_loop = -1
+
+// The loops in the order that they run, each with its steps in the program's order.
+pub data Schedule { loops: List<List<Value>>, loop_of: SideTable<Value, Int> }
+
+pub fn Schedule.new(program: Program, take loops: List<List<Value>>) -> Schedule {
+  var loop_of = SideTable<Value, Int>.filled(program.instructions, no_loop)
+  for index, steps in loops {
+    for step in steps { loop_of[step] = index }
+  }
+
+  Schedule { loops, loop_of }
+}
+
+// Gives each step that an output needs a loop of its own.
+pub fn one_loop_per_step(program: Program) -> Schedule {
+  var is_needed = output_table(program), loops = List<List<Value>>()
+  for at, instruction in reverse program.instructions {
+    value = Value(at)
+    if is_needed[value] and program.is_step(value) {
+      loops.push([value])
+      instruction.each_operand(operand => { is_needed[operand] = true })
+    }
+  }
+
+  loops.reverse()
+  Schedule(program, loops)
+}
+
+pub fn output_table(program: Program) -> SideTable<Value, Bool> {
+  var is_output = SideTable<Value, Bool>.filled(program.instructions, false)
+  for output in program.outputs { is_output[output] = true }
+  is_output
+}
+
+// The shape that a step's loop passes over. That's its result's, unless it's a total.
+pub fn loop_shape(program: Program, step: Value) -> Shape {
+  program.shape(if program.instructions[step] is :total(_, _, image) { image } else { step })
+}
+
+// Calls `visit` with the step and the operand, for each operand of a loop that's in memory.
+pub fn Schedule.each_read(self, program: Program, index: Int, visit: fn(Value, Value)) {
+  for step in @loops[index] {
+    program.instructions[step].each_operand(operand => {
+      is_constant = program.instructions[operand] is :constant(_)
+      if not is_constant and @loop_of[operand] != index { visit(step, operand) }
+    })
+  }
+}
