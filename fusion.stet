@@ -2,7 +2,15 @@
 
 pub module
 
+import ./src/buffers
 import ./src/bytecode
+import ./src/cost
+import ./src/listing as printing
+import ./src/loop_code
+import ./src/plan as plans
+import ./src/schedule
+
+// What goes in.
 
 pub type Program = bytecode.Program
 pub type Instruction = bytecode.Instruction
@@ -16,3 +24,25 @@ pub type Total = bytecode.Total
 pub type Span = bytecode.Span
 pub type Tap = bytecode.Tap
 pub type Window = bytecode.Window
+
+// What comes out.
+pub type Plan = plans.Plan
+pub type Output = plans.Output
+pub type Buffer = buffers.Buffer
+pub type Cost = cost.Cost
+pub type Loop = loop_code.Loop
+pub type Statement = loop_code.Statement
+pub type Expression = loop_code.Expression
+pub type Register = loop_code.Register
+pub type Array = loop_code.Array
+pub type Place = loop_code.Place
+
+// Plans the program as it's written, with a loop and a new buffer for each step.
+pub fn unfused(program: Program) -> Plan {
+  steps = schedule.one_loop_per_step(program)
+  placement = buffers.without_reuse(program, steps)
+  plans.assemble(program, steps, placement, cost.measure(program, steps, placement))
+}
+
+// Returns the plan's loops and buffers as pseudocode, for people to read.
+pub fn listing(plan: Plan) -> Text { printing.listing(plan) }

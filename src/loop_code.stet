@@ -1,0 +1,144 @@
+// Turns each group of steps into the code that runs for one pixel.
+
+import ./buffers { Placement }
+import ./bytecode { Binary, Program, Shape, Span, Tap, Total, Unary, Value, Window }
+import ./schedule { Schedule, loop_shape, no_loop }
+
+// Holds one pixel. Each loop numbers its own from 0.
+pub type Register = Size
+
+pub type Place = input(Size) | buffer(Size) | constant(F32)
+pub data Array { place: Place, shape: Shape }
+
+pub type Expression =
+  | load(Array)  // An array with one row or one column is repeated to fit the loop.
+  | crop(Array, Window)
+  | filter(Array, List<Tap>)
+  | unary(Unary, Register)
+  | binary(Binary, Register, Register)
+  | select(Register, Register, Register)
+
+pub type Statement =
+  | set(Register, Expression)           // The expression never reads the register that's being set.
+  | store(Size, Register)               // Writes this pixel of a buffer.
+  | total(Size, Total, Span, Register)  // The buffer is written when the row or the loop ends.
+
+// The body runs once for each pixel of the shape, a row at a time.
+pub data Loop { shape: Shape, steps: List<Value>, register_count: Size, body: List<Statement> }
+
+pub fn write_loops(program: Program, schedule: Schedule, placement: Placement) -> List<Loop> {
+  var writer = Writer {
+    program,
+    placement,
+    slots: SideTable<Value, Slot>.filled(program.instructions, Slot {}),
+  }
+
+  schedule.loops.map(steps => writer.write_loop(steps))
+}
+
+// A value's part in the loop that's being written. Between loops, every Slot is blank.
+type Slot { register: Register? = none, uses_left: Size = 0 }
+
+type Writer {
+  program: read Program,
+  placement: read Placement,
+  slots: SideTable<Value, Slot>,
+  body: List<Statement> = [],
+  register_count: Size = 0,
+  free_registers: List<Register> = [],
+}
+
+fn Writer.write_loop(edit self, steps: [Value]) -> Loop {
+  for step in steps {
+    each_register_operand(@program, step, operand => { @slots[operand].uses_left += 1 })
+    if @store_buffer(step) is not none { @slots[step].uses_left += 1 }
+  }
+
+  for step in steps {
+    @write_step(step)
+    each_register_operand(@program, step, operand => @release(operand))
+  }
+
+  // Stores come after every load, so that a result may replace an array that this loop reads.
+  for step in steps {
+    buffer = @store_buffer(step) else continue
+    register = @register_of(step)
+    @body.push(:store(buffer, register))
+    @release(step)
+  }
+
+  @free_registers.clear()
+  Loop {
+    shape: loop_shape(@program, steps[0]),
+    steps: copy steps,
+    register_count: replace(edit @register_count, 0),
+    body: replace(edit @body, []),
+  }
+}
+
+// A filter and a crop read straight from memory.
+fn each_register_operand(program: Program, step: Value, visit: fn(Value)) {
+  instruction = program.instructions[step]
+  if instruction is not :filter(_, _) | :crop(_, _) { instruction.each_operand(visit) }
+}
+
+// The buffer that a step's register has to be stored in, if any. A total writes its own.
+fn Writer.store_buffer(self, step: Value) -> Size? {
+  if @program.instructions[step] is :total(_, _, _) { none } else { @placement.buffer_of[step] }
+}
+
+fn Writer.write_step(edit self, step: Value) {
+  expression: Expression = match @program.instructions[step] {
+    :input(_) | :constant(_) => panic("only steps are scheduled")
+    :unary(operator, a) => :unary(operator, @register_of(a))
+    :binary(operator, a, b) => :binary(operator, @register_of(a), @register_of(b))
+    :select(mask, a, b) => :select(@register_of(mask), @register_of(a), @register_of(b))
+    :filter(image, taps) => :filter(@array(image), taps)
+    :crop(image, window) => :crop(@array(image), window)
+    :total(total, span, image) => {
+      register = @register_of(image)
+      @body.push(:total(@buffer_of(step), total, span, register))
+      return
+    }
+  }
+
+  _ = @set(step, expression)
+}
+
+// Loads the value, unless it's already in a register.
+fn Writer.register_of(edit self, value: Value) -> Register {
+  @slots[value].register else @set(value, :load(@array(value)))
+}
+
+fn Writer.set(edit self, value: Value, take expression: Expression) -> Register {
+  register = @free_registers.pop() else {
+    @register_count += 1
+    @register_count - 1
+  }
+
+  @slots[value].register = register
+  @body.push(:set(register, expression))
+  register
+}
+
+fn Writer.release(edit self, value: Value) {
+  edit slot = @slots[value]
+  slot.uses_left -= 1
+  if slot.uses_left == 0 {
+    @free_registers.push(slot.register.take() else panic("a value that's used has a register"))
+  }
+}
+
+fn Writer.array(self, value: Value) -> Array {
+  place: Place = match @program.instructions[value] {
+    :input(_) => :input(@program.inputs.partition_point(input => input < value))
+    :constant(number) => :constant(number)
+    else => :buffer(@buffer_of(value))
+  }
+
+  Array { place, shape: @program.shape(value) }
+}
+
+fn Writer.buffer_of(self, step: Value) -> Size {
+  @placement.buffer_of[step] else panic("a result that another loop reads is stored")
+}

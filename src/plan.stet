@@ -1,0 +1,54 @@
+// A finished plan: the loops, their buffers and their cost.
+
+import ./buffers { Buffer, Placement }
+import ./bytecode { Program, Shape }
+import ./cost { Cost }
+import ./loop_code { Loop }
+import ./schedule { Schedule }
+
+pub data Output { buffer: Size, shape: Shape }
+
+pub type Plan {
+  pub readonly inputs: List<Shape>,
+  pub readonly loops: List<Loop>,
+
+  // In the order that they're allocated.
+  pub readonly buffers: List<Buffer>,
+  pub readonly outputs: List<Output>,
+
+  // The cost of the program as it was written, and of this plan.
+  pub readonly before: Cost,
+  pub readonly after: Cost,
+}
+
+pub fn assemble(program: Program, schedule: Schedule, placement: Placement, before: Cost) -> Plan {
+  Plan {
+    inputs: program.inputs.map(input => program.shape(input)),
+    loops: loop_code.write_loops(program, schedule, placement),
+    buffers: placement.buffers,
+    outputs: program.outputs.map(output => Output {
+      buffer: placement.buffer_of[output] else panic("every output is stored"),
+      shape: program.shape(output),
+    }),
+    before,
+    after: cost.measure(program, schedule, placement),
+  }
+}
+
+// Returns, for each loop, the buffers to allocate before it.
+pub fn Plan.allocations(self) -> List<List<Size>> {
+  var by_loop = List.filled(@loops.size, List<Size>())
+  for index, buffer in @buffers { by_loop[buffer.first_loop].push(index) }
+  by_loop
+}
+
+// Returns, for each loop, the buffers to free after it. The outputs aren't among them.
+pub fn Plan.releases(self) -> List<List<Size>> {
+  outputs = Set.of(@outputs.map(output => output.buffer))
+  var by_loop = List.filled(@loops.size, List<Size>())
+  for index, buffer in @buffers {
+    if not outputs.has(index) { by_loop[buffer.last_loop].push(index) }
+  }
+
+  by_loop
+}

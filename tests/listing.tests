@@ -1,0 +1,48 @@
+import fusion { Program, Shape, Tap, Window }
+
+test "an unfused plan has a loop and a buffer for each step" {
+  var program = Program()
+  (raw, gain) = (program.input(20, 30), program.constant(1.5))
+  flat = program.input(1, 20)
+  bias = program.sum(raw, :each_row)
+  inner =
+    program.emit(:crop(raw, Window { top: 0, left: 5, shape: Shape { rows: 20, columns: 20 } }))
+  chosen = program.emit(:select(flat, bias, gain))
+  taps = [Tap { down: -1, right: 0, weight: 0.5 }, Tap { down: 0, right: 2, weight: 2.0 }]
+  blurred = program.emit(:filter(inner, taps))
+  result = program.multiply(blurred, chosen)
+  program.output(result)
+
+  expect fusion.listing(fusion.unfused(program)) == """
+    allocate b0, 80 bytes
+    for y, x in 20x30
+      r0 = in0[y, x]
+      b0[y, 0] = sum of r0 over x
+    allocate b1, 1,600 bytes
+    for y, x in 20x20
+      r0 = in0[y, x+5]
+      b1[y, x] = r0
+    allocate b2, 1,600 bytes
+    for y, x in 20x20
+      r0 = in1[0, x]
+      r1 = b0[y, 0]
+      r2 = 1.5
+      r3 = select(r0, r1, r2)
+      b2[y, x] = r3
+    free b0
+    allocate b3, 1,600 bytes
+    for y, x in 20x20
+      r0 = 0.5 * b1[y-1, x] + 2 * b1[y, x+2]
+      b3[y, x] = r0
+    free b1
+    allocate b4, 1,600 bytes
+    for y, x in 20x20
+      r0 = b3[y, x]
+      r1 = b2[y, x]
+      r2 = multiply(r0, r1)
+      b4[y, x] = r2
+    free b2
+    free b3
+    out0 is b4, 20x20
+    """
+}
