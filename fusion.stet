@@ -8,6 +8,7 @@ import ./src/cost
 import ./src/listing as printing
 import ./src/loop_code
 import ./src/plan as plans
+import ./src/runner
 import ./src/schedule
 
 // What goes in.
@@ -24,6 +25,7 @@ pub type Total = bytecode.Total
 pub type Span = bytecode.Span
 pub type Tap = bytecode.Tap
 pub type Window = bytecode.Window
+pub type BadInputs = runner.BadInputs
 
 // What comes out.
 pub type Plan = plans.Plan
@@ -46,3 +48,9 @@ pub fn unfused(program: Program) -> Plan {
 
 // Returns the plan's loops and buffers as pseudocode, for people to read.
 pub fn listing(plan: Plan) -> Text { printing.listing(plan) }
+
+// Runs a plan, and returns its outputs. Each input and output is a list of pixels, a row at a time,
+// and they're in the order that the program declared them.
+pub fn run(plan: Plan, inputs: [List<F32>]) -> List<List<F32>> fails BadInputs {
+  runner.run(plan, inputs)
+}

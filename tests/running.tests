@@ -1,0 +1,62 @@
+import fusion { Program, Shape, Tap }
+import random
+import ./model
+import ./samples
+
+// The last is wider than the runner's strips.
+const shapes: List<Shape> = [
+  Shape { rows: 3, columns: 4 },
+  Shape { rows: 3, columns: 3 },
+  Shape { rows: 4, columns: 1 },
+  Shape { rows: 2, columns: 515 },
+]
+
+test "a plan gives exactly the pixels that the bytecode describes" (seed: u32) {
+  var rng = random.new(seed)
+  for shape in shapes {
+    program = samples.program(edit rng, shape, rng.below(if shape.columns > 9 { 12 } else { 60 }))
+    inputs = samples.inputs(edit rng, program)
+    expected = model.bits(model.outputs(program, inputs))
+    expect model.bits(fusion.run(fusion.unfused(program), inputs)) == expected
+  }
+}
+
+test "totals, masks and edges give the answers worked out by hand" {
+  var program = Program()
+  image = program.input(2, 3)
+  row_means = program.mean(image, :each_row)
+  is_low = program.emit(:binary(:less, image, row_means))
+  results = [
+    row_means,
+    program.emit(:total(:max, :whole_image, image)),
+    program.emit(:select(is_low, row_means, image)),
+    program.shift(image, 1, -1),
+    program.shift(image, i32.min_value(), i32.max_value()),
+  ]
+
+  for result in results { program.output(result) }
+  expect fusion.run(fusion.unfused(program), [[1.0, 2.0, 6.0, 9.0, 5.0, 4.0]]) == [
+    [3.0, 6.0],
+    [9.0],
+    [3.0, 3.0, 6.0, 9.0, 6.0, 6.0],
+    [9.0, 9.0, 5.0, 9.0, 9.0, 5.0],
+    [6.0, 6.0, 6.0, 6.0, 6.0, 6.0],
+  ]
+}
+
+test "a sum doesn't lose faint pixels after a bright one" {
+  var program = Program()
+  image = program.input(1, 5)
+  total = program.sum(image)
+  program.output(total)
+  expect fusion.run(fusion.unfused(program), [[16777216.0, 1.0, 1.0, 1.0, 1.0]]) == [[16777220.0]]
+}
+
+test "inputs that don't fit the plan are refused" {
+  var program = Program()
+  _ = program.input(1, 2)
+  plan = fusion.unfused(program)
+  expect fusion.run(plan, []) fails :wrong_count(1, 0)
+  expect fusion.run(plan, [[1.0, 2.0, 3.0]]) fails :wrong_size(0, _, 3)
+  expect fusion.run(plan, [[1.0, 2.0]]) == []
+}

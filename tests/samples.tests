@@ -1,0 +1,63 @@
+// Random programs, and pixels to run them on.
+
+import fusion { Binary, Instruction, Program, Shape, Span, Tap, Total, Unary, Value, Window }
+import random { Rng }
+
+// Makes a program over images of one shape, and the smaller arrays that come from them.
+pub fn program(edit rng: Rng, shape: Shape, length: Size) -> Program {
+  var result = Program()
+  for _ in 0..rng.between(1, 4) { _ = result.emit(:input(shape)) }
+
+  // Some programs are chains, and others keep many results in use at once.
+  reach = pick(edit rng, [2, 5, 12, 100])
+  for _ in 0..length {
+    instruction = random_instruction(edit rng, result, shape, reach)
+    _ = result.emit(instruction) catch :shapes_differ(_, _) { continue }
+  }
+
+  count = result.instructions.size
+  result.output(Value(count - 1))
+  for _ in 0..rng.below(6) { result.output(Value(rng.below(count))) }
+  result
+}
+
+pub fn inputs(edit rng: Rng, program: Program) -> List<List<F32>> {
+  program.inputs.map(input => List.filled_by(program.shape(input).pixels(), _ => number(edit rng)))
+}
+
+fn random_instruction(edit rng: Rng, program: Program, image: Shape, reach: Int) -> Instruction {
+  count = program.instructions.size
+  operands = List.filled_by(3, _ => {
+    Value(count - 1 - rng.below(if rng.chance(0.2) { count } else { min(count, reach) }))
+  })
+
+  (a, b, c) = (operands[0], operands[1], operands[2])
+  match rng.below(24) {
+    0 => :input(image)
+    1 => :input(pick(edit rng, [Shape { ..image, rows: 1 }, Shape { ..image, columns: 1 }]))
+    2 => :constant(number(edit rng))
+    3..=4 => :unary(pick(edit rng, Unary.all), a)
+    5..=6 => :select(a, b, c)
+    7..=9 => :total(pick(edit rng, Total.all), pick(edit rng, Span.all), a)
+    10..=11 => :filter(a, List.filled_by(rng.between(1, 3), _ => tap(edit rng)))
+    12 => :crop(a, window(edit rng, program.shape(a)))
+    13..=16 => :binary(pick(edit rng, Binary.all), a, b)
+
+    // These seldom give a mask or a NaN, which could hide a wrong operand.
+    else => :binary(pick(edit rng, [Binary.add, :subtract]), a, b)
+  }
+}
+
+fn tap(edit rng: Rng) -> Tap {
+  Tap { down: i32(rng.between(-2, 2)), right: i32(rng.between(-5, 5)), weight: number(edit rng) }
+}
+
+fn window(edit rng: Rng, image: Shape) -> Window {
+  shape = Shape { rows: max(1, image.rows - rng.below(2)), columns: max(1, image.columns - 1) }
+  top = rng.between(0, image.rows - shape.rows)
+  Window { top, left: rng.between(0, image.columns - shape.columns), shape }
+}
+
+fn number(edit rng: Rng) -> F32 { F32(rng.between(-20, 200)) / 8.0 }
+
+fn pick<T: Copy>(edit rng: Rng, choices: [T]) -> T { choices[rng.below(choices.size)] }
