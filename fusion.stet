@@ -39,6 +39,13 @@ pub type Register = loop_code.Register
 pub type Array = loop_code.Array
 pub type Place = loop_code.Place
 
+// Plans the program with buffers reused.
+pub fn fuse(program: Program) -> Plan {
+  steps = schedule.one_loop_per_step(program)
+  before = cost.measure(program, steps, buffers.without_reuse(program, steps))
+  plans.assemble(program, steps, buffers.with_reuse(program, steps), before)
+}
+
 // Plans the program as it's written, with a loop and a new buffer for each step.
 pub fn unfused(program: Program) -> Plan {
   steps = schedule.one_loop_per_step(program)

@@ -104,6 +104,8 @@ pub fn Program.is_step(self, value: Value) -> Bool {
   @instructions[value] is not :input(_) | :constant(_)
 }
 
+pub fn Program.is_total(self, value: Value) -> Bool { @instructions[value] is :total(_, _, _) }
+
 // Adds an instruction, and returns its result. One that's refused leaves the program as it was.
 pub fn Program.emit(edit self, take instruction: Instruction) -> Value fails BadInstruction {
   var bytes = i128(@bytes_touched)

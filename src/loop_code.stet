@@ -2,7 +2,7 @@
 
 import ./buffers { Placement }
 import ./bytecode { Binary, Program, Shape, Span, Tap, Total, Unary, Value, Window }
-import ./schedule { Schedule, loop_shape, no_loop }
+import ./schedule { Schedule, loop_shape }
 
 // Holds one pixel. Each loop numbers its own from 0.
 pub type Register = Size
@@ -84,7 +84,7 @@ fn each_register_operand(program: Program, step: Value, visit: fn(Value)) {
 
 // The buffer that a step's register has to be stored in, if any. A total writes its own.
 fn Writer.store_buffer(self, step: Value) -> Size? {
-  if @program.instructions[step] is :total(_, _, _) { none } else { @placement.buffer_of[step] }
+  if @program.is_total(step) { none } else { @placement.buffer_of[step] }
 }
 
 fn Writer.write_step(edit self, step: Value) {

@@ -43,6 +43,12 @@ pub fn loop_shape(program: Program, step: Value) -> Shape {
   program.shape(if program.instructions[step] is :total(_, _, image) { image } else { step })
 }
 
+// Whether each pixel of a step needs just the same pixel of this operand.
+pub fn reads_same_pixel(program: Program, step: Value, operand: Value) -> Bool {
+  program.instructions[step] is not :filter(_, _) | :crop(_, _)
+    and program.shape(operand) == loop_shape(program, step)
+}
+
 // Calls `visit` with the step and the operand, for each operand of a loop that's in memory.
 pub fn Schedule.each_read(self, program: Program, index: Int, visit: fn(Value, Value)) {
   for step in @loops[index] {

@@ -18,6 +18,7 @@ test "a plan gives exactly the pixels that the bytecode describes" (seed: u32) {
     inputs = samples.inputs(edit rng, program)
     expected = model.bits(model.outputs(program, inputs))
     expect model.bits(fusion.run(fusion.unfused(program), inputs)) == expected
+    expect model.bits(fusion.run(fusion.fuse(program), inputs)) == expected
   }
 }
 

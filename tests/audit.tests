@@ -1,0 +1,87 @@
+// Reads random programs' plans as a code generator would, and holds them to the package's rules.
+
+import fusion { Array, Cost, Loop, Plan, Shape }
+import random
+import ./samples
+
+// Walks through the loop code, and returns what it really costs.
+fn audit(plan: Plan) -> Cost {
+  var traffic_bytes = 0, peak_bytes = 0, is_filled = List.filled(plan.buffers.size, false)
+  for index, code in plan.loops {
+    held = plan.buffers.filter(buffer => buffer.first_loop <= index <= buffer.last_loop)
+    peak_bytes = max(peak_bytes, held.sum(buffer => buffer.bytes))
+
+    var streamed = List<Array>()
+    for at, statement in code.body {
+      if written(code, at) is some((buffer, shape)) {
+        expect is_available(plan, buffer, shape, index)
+        expect writes_to(code, buffer).size == 1
+        traffic_bytes += 4 * shape.rows * shape.columns
+      }
+
+      :set(_, expression) = statement else continue
+      (:load(array) | :crop(array, _) | :filter(array, _)) = expression else continue
+      if array.place is :constant(_) { continue }
+      if array.place is :buffer(buffer) {
+        expect is_filled[buffer] and is_available(plan, buffer, array.shape, index)
+
+        // A loop may only write a buffer that it reads by replacing the pixel that it's just read.
+        for write in writes_to(code, buffer) {
+          expect write > at and code.body[write] is :store(_, _) and expression is :load(_)
+        }
+      }
+
+      if expression is :crop(_, window) {
+        traffic_bytes += 4 * window.shape.rows * window.shape.columns
+      } else if not streamed.has(array) {
+        streamed.push(array)
+        traffic_bytes += 4 * array.shape.rows * array.shape.columns
+      }
+    }
+
+    for at in 0..code.body.size {
+      if written(code, at) is some((buffer, _)) { is_filled[buffer] = true }
+    }
+  }
+
+  for output in plan.outputs {
+    expect is_available(plan, output.buffer, output.shape, plan.loops.size - 1)
+    expect plan.outputs.count(other => other.buffer == output.buffer) == 1
+  }
+
+  expect not is_filled.has(false)
+  Cost { loops: plan.loops.size, traffic_bytes, peak_bytes }
+}
+
+fn written(code: Loop, at: Size) -> (Size, Shape)? {
+  match code.body[at] {
+    :set(_, _) => none
+    :store(buffer, _) => (buffer, code.shape)
+    :total(buffer, _, :whole_image, _) => (buffer, Shape { rows: 1, columns: 1 })
+    :total(buffer, _, :each_row, _) => (buffer, Shape { ..code.shape, columns: 1 })
+  }
+}
+
+fn writes_to(code: Loop, buffer: Size) -> List<Int> {
+  List
+    .filled_by(code.body.size, at => at)
+    .filter(at => written(code, at) is some((to, _)) and to == buffer)
+}
+
+fn is_available(plan: Plan, index: Size, shape: Shape, loop_index: Int) -> Bool {
+  buffer = plan.buffers[index]
+  buffer.first_loop <= loop_index <= buffer.last_loop
+    and buffer.bytes == 4 * shape.rows * shape.columns
+}
+
+test "a plan uses its buffers safely, and costs what it reports" (seed: u32) {
+  var rng = random.new(seed)
+  for (rows, columns) in [(300, 400), (3, 3), (5, 1)] {
+    program = samples.program(edit rng, Shape { rows, columns }, rng.below(120))
+    (unfused, fused) = (fusion.unfused(program), fusion.fuse(program))
+    expect audit(unfused) == unfused.after and unfused.after == fused.before
+    expect audit(fused) == fused.after
+    expect fused.after.peak_bytes <= fused.before.peak_bytes
+    expect fused.after.traffic_bytes <= fused.before.traffic_bytes
+  }
+}
