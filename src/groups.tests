@@ -1,0 +1,70 @@
+import ./bytecode { Window }
+
+// Tries to merge each pair in turn, and returns the loops.
+fn loops_after(program: Program, pairs: [(Value, Value)]) -> List<List<Value>> {
+  steps = List
+    .filled_by(program.instructions.size, at => Value(at))
+    .filter(value => program.is_step(value))
+  var groups = Groups(program, steps)
+  for (a, b) in pairs { _ = groups.try_merge(a, b) }
+  groups.into_schedule(steps).loops
+}
+
+test "a step joins the one that computes its operand, in either direction" {
+  var program = Program()
+  raw = program.input(4, 4)
+  doubled = program.add(raw, raw)
+  squared = program.multiply(doubled, doubled)
+  total = program.sum(squared)
+  expect loops_after(program, [(total, squared), (doubled, total)]) == [[doubled, squared, total]]
+}
+
+test "shapes have to match, and not just sizes" {
+  var program = Program()
+  (wide, tall) = (program.input(2, 6), program.input(6, 2))
+  (a, b) = (program.add(wide, wide), program.add(tall, tall))
+  expect loops_after(program, [(a, b)]) == [[a], [b]]
+}
+
+test "a total isn't read in its own loop, even if it has the loop's shape" {
+  var program = Program()
+  image = program.input(each(1, 4), each(1, 4))
+  total = program.sum(image, each(:whole_image, :each_row))
+  scaled = program.divide(image, total)
+  expect loops_after(program, [(total, scaled)]) == [[total], [scaled]]
+}
+
+test "neighbors aren't read in the loop that computes them" {
+  var program = Program()
+  raw = program.input(4, 4)
+  doubled = program.add(raw, raw)
+  whole = Window { top: 0, left: 0, shape: program.shape(raw) }
+  reader = if each(true, false) {
+    program.shift(doubled, 1, 0)
+  } else {
+    program.emit(:crop(doubled, whole))
+  }
+
+  sum = program.add(reader, doubled)
+  expect loops_after(program, [(reader, sum), (doubled, sum)]) == [[doubled], [reader, sum]]
+}
+
+test "a merge is refused if a third loop would have to run in the middle of it" {
+  var program = Program()
+  raw = program.input(4, 4)
+  doubled = program.add(raw, raw)
+  total = program.sum(doubled)
+  scaled = program.divide(doubled, total)
+  expect loops_after(program, [(doubled, scaled)]) == [[doubled], [total], [scaled]]
+}
+
+test "of two merges that would wait for each other, only the first is made" {
+  var program = Program()
+  (left, right) = (program.input(4, 4), program.input(5, 5))
+  (left_sum, right_sum) = (program.sum(left), program.sum(right))
+  (left_scaled, right_scaled) = (program.divide(left, right_sum), program.divide(right, left_sum))
+
+  // The first merge also has to move right_sum ahead of it.
+  expect loops_after(program, [(left_sum, left_scaled), (right_sum, right_scaled)])
+    == [[right_sum], [left_sum, left_scaled], [right_scaled]]
+}
