@@ -1,12 +1,33 @@
+import random
+import ../tests/samples
+import ./buffers
 import ./bytecode { Window }
+import ./schedule
 
-// Tries to merge each pair in turn, and returns the loops.
-fn loops_after(program: Program, pairs: [(Value, Value)]) -> List<List<Value>> {
-  steps = List
-    .filled_by(program.instructions.size, at => Value(at))
-    .filter(value => program.is_step(value))
+const unlimited = Budget { ceiling: Int.max_value(), allowance: Int.max_value() }
+
+fn steps_of(program: Program) -> List<Value> {
+  schedule.one_loop_per_step(program).loops.map(steps => steps[0])
+}
+
+// Makes an output of whatever isn't read, tries to merge each pair in turn, and returns the loops.
+fn loops_after(
+  take program: Program,
+  pairs: [(Value, Value)],
+  budget: Budget = unlimited,
+) -> List<List<Value>> {
+  var used = Set<Value>()
+  for instruction in program.instructions {
+    instruction.each_operand(operand => { _ = used.add(operand) })
+  }
+
+  for at in 0..program.instructions.size {
+    if not used.has(Value(at)) { program.output(Value(at)) }
+  }
+
+  steps = steps_of(program)
   var groups = Groups(program, steps)
-  for (a, b) in pairs { _ = groups.try_merge(a, b) }
+  for (a, b) in pairs { _ = groups.try_merge(a, b, budget) }
   groups.into_schedule(steps).loops
 }
 
@@ -67,4 +88,37 @@ test "of two merges that would wait for each other, only the first is made" {
   // The first merge also has to move right_sum ahead of it.
   expect loops_after(program, [(left_sum, left_scaled), (right_sum, right_scaled)])
     == [[right_sum], [left_sum, left_scaled], [right_scaled]]
+}
+
+test "a merge that would hold another image is made only if the budget allows for it" {
+  var program = Program()
+  raw = program.input(10, 10)
+  var pairs = List<(Value, Value)>(), stored = List<Value>()
+  for _ in 0..2 {
+    doubled = program.add(raw, raw)
+    shifted = program.shift(doubled, 0, 1)
+    pairs.push((shifted, program.sum(shifted)))
+    stored.push(doubled)
+  }
+
+  // Apart, the two stored images can take turns in one buffer of 400 bytes.
+  pairs.push((stored[0], stored[1]))
+  expect loops_after(program, pairs, Budget { ceiling: 9000, allowance: 0 }).size == 4
+  expect loops_after(program, pairs, Budget { ceiling: 9000, allowance: 800 }).size == 3
+  expect loops_after(program, pairs, Budget { ceiling: 803, allowance: 800 }).size == 4
+}
+
+test "after any merges, the estimated peak is the one that the buffers get" (seed: u32) {
+  var rng = random.new(seed)
+  program = samples.program(edit rng, Shape { rows: 3, columns: 4 }, 60)
+  steps = steps_of(program)
+  var groups = Groups(program, steps)
+  for _ in 0..rng.below(200) {
+    _ = groups.try_merge(steps[rng.below(steps.size)], steps[rng.below(steps.size)], unlimited)
+  }
+
+  estimated = groups.peak_bytes()
+  merged = groups.into_schedule(steps)
+  placement = buffers.with_reuse(program, merged)
+  expect buffers.peak_bytes(placement.buffers, merged.loops.size) == estimated
 }
