@@ -7,6 +7,7 @@ import ./src/bytecode
 import ./src/cost
 import ./src/listing as printing
 import ./src/loop_code
+import ./src/merging
 import ./src/plan as plans
 import ./src/runner
 import ./src/schedule
@@ -39,11 +40,13 @@ pub type Register = loop_code.Register
 pub type Array = loop_code.Array
 pub type Place = loop_code.Place
 
-// Plans the program with buffers reused.
+// Merges the program's steps into shared loops, and reuses dead buffers. The plan's traffic and
+// peak are never higher than the program's.
 pub fn fuse(program: Program) -> Plan {
-  steps = schedule.one_loop_per_step(program)
-  before = cost.measure(program, steps, buffers.without_reuse(program, steps))
-  plans.assemble(program, steps, buffers.with_reuse(program, steps), before)
+  separate = schedule.one_loop_per_step(program)
+  before = cost.measure(program, separate, buffers.without_reuse(program, separate))
+  merged = merging.merge_steps(program, separate.loops.map(steps => steps[0]), before.peak_bytes)
+  plans.assemble(program, merged, buffers.with_reuse(program, merged), before)
 }
 
 // Plans the program as it's written, with a loop and a new buffer for each step.
