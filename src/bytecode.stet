@@ -86,7 +86,7 @@ pub fn Instruction.each_operand<E>(self, visit: fn(Value) fails E) fails E {
 // Each instruction is checked as it's added, so every Program can be planned.
 pub type Program {
   pub readonly instructions: List<Instruction> = [],
-  shapes: SideTable<Value, Shape> = SideTable(),
+  pub readonly shapes: SideTable<Value, Shape> = SideTable(),
   pub readonly inputs: List<Value> = [],
   pub readonly outputs: List<Value> = [],
   output_set: Set<Value> = Set(),

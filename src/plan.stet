@@ -2,6 +2,7 @@
 
 import ./buffers { Buffer, Placement }
 import ./bytecode { Program, Shape }
+import ./checks
 import ./cost { Cost }
 import ./loop_code { Loop }
 import ./schedule { Schedule }
@@ -21,7 +22,12 @@ pub type Plan {
   pub readonly after: Cost,
 }
 
+// This is the only way to make a Plan. It panics if the pass has proposed one that breaks a rule.
 pub fn assemble(program: Program, schedule: Schedule, placement: Placement, before: Cost) -> Plan {
+  claim checks.shapes_match(program, schedule) and checks.is_ordered(program, schedule)
+
+  if not checks.check_shapes(program, schedule) { panic("a loop's steps differ in shape") }
+  if not checks.check_order(program, schedule) { panic("a result is read before it's complete") }
   Plan {
     inputs: program.inputs.map(input => program.shape(input)),
     loops: loop_code.write_loops(program, schedule, placement),
