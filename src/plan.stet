@@ -25,9 +25,11 @@ pub type Plan {
 // This is the only way to make a Plan. It panics if the pass has proposed one that breaks a rule.
 pub fn assemble(program: Program, schedule: Schedule, placement: Placement, before: Cost) -> Plan {
   claim checks.shapes_match(program, schedule) and checks.is_ordered(program, schedule)
+  claim checks.keeps_contents(program, schedule, placement)
 
   if not checks.check_shapes(program, schedule) { panic("a loop's steps differ in shape") }
   if not checks.check_order(program, schedule) { panic("a result is read before it's complete") }
+  if not checks.check_buffers(program, schedule, placement) { panic("a result is lost too soon") }
   Plan {
     inputs: program.inputs.map(input => program.shape(input)),
     loops: loop_code.write_loops(program, schedule, placement),
