@@ -139,18 +139,40 @@ fn last_loops(program: Program, schedule: Schedule) -> SideTable<Value, Int> {
   last
 }
 
-// The most bytes that the buffers hold during any one loop.
+// The bytes that the buffers hold during one loop.
+pub spec fn held_during(buffers: [Buffer], index: Int) -> Int {
+  buffers.sum(buffer => if buffer.first_loop <= index <= buffer.last_loop {
+    buffer.bytes
+  } else {
+    0
+  })
+}
+
+// Whether no loop holds more than `peak`, and some loop holds exactly that, unless it's 0.
+pub spec fn is_peak(buffers: [Buffer], loop_count: Int, peak: Int) -> Bool {
+  (every index in 0..loop_count { held_during(buffers, index) <= peak })
+    and (peak == 0 or any index in 0..loop_count { held_during(buffers, index) == peak })
+}
+
 pub fn peak_bytes(buffers: [Buffer], loop_count: Size) -> Int {
   require every buffer in buffers { 0 <= buffer.first_loop <= buffer.last_loop < loop_count }
+  claim is_peak(buffers, loop_count, result)
 
   var changes = List.filled(loop_count + 1, 0)
-  for buffer in buffers {
+  for at, buffer in buffers {
+    invariant changes.size == loop_count + 1 and held_during(buffers[..at], -1) == 0
+    invariant every index in 0..loop_count {
+      changes[index] == held_during(buffers[..at], index) - held_during(buffers[..at], index - 1)
+    }
+
     changes[buffer.first_loop] += buffer.bytes
     changes[buffer.last_loop + 1] -= buffer.bytes
   }
 
   var held = 0, peak = 0
   for index in 0..loop_count {
+    invariant held == held_during(buffers, index - 1) and is_peak(buffers, index, peak)
+
     held += changes[index]
     peak = max(peak, held)
   }

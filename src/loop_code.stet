@@ -27,6 +27,8 @@ pub type Statement =
 pub data Loop { shape: Shape, steps: List<Value>, register_count: Size, body: List<Statement> }
 
 pub fn write_loops(program: Program, schedule: Schedule, placement: Placement) -> List<Loop> {
+  claim result.size == schedule.loops.size
+
   var writer = Writer {
     program,
     placement,

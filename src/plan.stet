@@ -21,6 +21,8 @@ pub type Plan {
   pub readonly before: Cost,
   pub readonly after: Cost,
 }
+  claim buffers.is_peak(@buffers, @loops.size, @after.peak_bytes)
+  claim @after.peak_bytes <= @before.peak_bytes and @after.traffic_bytes <= @before.traffic_bytes
 
 // This is the only way to make a Plan. It panics if the pass has proposed one that breaks a rule.
 pub fn assemble(program: Program, schedule: Schedule, placement: Placement, before: Cost) -> Plan {
@@ -30,6 +32,12 @@ pub fn assemble(program: Program, schedule: Schedule, placement: Placement, befo
   if not checks.check_shapes(program, schedule) { panic("a loop's steps differ in shape") }
   if not checks.check_order(program, schedule) { panic("a result is read before it's complete") }
   if not checks.check_buffers(program, schedule, placement) { panic("a result is lost too soon") }
+
+  after = cost.measure(program, schedule, placement)
+  if after.peak_bytes > before.peak_bytes or after.traffic_bytes > before.traffic_bytes {
+    panic("the plan costs more than the program did")
+  }
+
   Plan {
     inputs: program.inputs.map(input => program.shape(input)),
     loops: loop_code.write_loops(program, schedule, placement),
@@ -39,7 +47,7 @@ pub fn assemble(program: Program, schedule: Schedule, placement: Placement, befo
       shape: program.shape(output),
     }),
     before,
-    after: cost.measure(program, schedule, placement),
+    after,
   }
 }
 
