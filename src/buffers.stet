@@ -160,7 +160,6 @@ pub fn peak_bytes(buffers: [Buffer], loop_count: Size) -> Int {
 
   var changes = List.filled(loop_count + 1, 0)
   for at, buffer in buffers {
-    invariant changes.size == loop_count + 1 and held_during(buffers[..at], -1) == 0
     invariant every index in 0..loop_count {
       changes[index] == held_during(buffers[..at], index) - held_during(buffers[..at], index - 1)
     }

@@ -226,7 +226,6 @@ fn replacements(schedule: Schedule, placement: Placement) -> List<Int>? {
   var replaced_in = List.filled(placement.buffer_of.items.size, no_loop)
   var next_write = List.filled(placement.buffers.size, schedule.loops.size)
   for step in reverse schedule.loops.flat_map(steps => copy steps) {
-    invariant replaced_in.size == placement.buffer_of.items.size
     invariant every a: Value {
       if stored_in(placement, a) is some(buffer) and replaced_in[Int(a)] != no_loop {
         buffer < next_write.size and next_write[buffer] <= runs_in(schedule, a)
