@@ -24,7 +24,8 @@ pub type Value = index of Program.instructions
 
 pub type Unary = identity | negate | abs | sqrt
 
-// `less` and `equal` make a mask of 1s and 0s. `min` and `max` give NaN if either side is NaN.
+// `less` and `equal` make a mask of 1s and 0s. Here and in a Total, `min` and `max` give NaN if any
+// pixel is NaN, and count -0 as less than 0.
 pub type Binary = add | subtract | multiply | divide | min | max | less | equal
 
 pub type Total = sum | min | max

@@ -89,8 +89,14 @@ fn binary(operator: Binary, a: F32, b: F32) -> F32 {
 
 fn total(kind: Total, pixels: [F32]) -> F32 {
   match kind {
-    :min => pixels.min() else panic("no array is empty")
-    :max => pixels.max() else panic("no array is empty")
+    :min | :max => {
+      var best = pixels[0]
+      for pixel in pixels {
+        best = binary(if kind is :min { :min } else { :max }, best, pixel)
+      }
+
+      best
+    }
     :sum => {
       var sum = 0.0
       for pixel in pixels { sum += F64(pixel) }

@@ -1,4 +1,4 @@
-import fusion { Program, Shape, Tap }
+import fusion { Program, Shape, Total }
 import random
 import ./model
 import ./samples
@@ -51,6 +51,18 @@ test "a sum doesn't lose faint pixels after a bright one" {
   total = program.sum(image)
   program.output(total)
   expect fusion.run(fusion.unfused(program), [[16777216.0, 1.0, 1.0, 1.0, 1.0]]) == [[16777220.0]]
+}
+
+test "the least and greatest pixels don't depend on the order of zeros or NaNs" {
+  var program = Program()
+  image = program.input(4, 2)
+  for total in [Total.min, :max] {
+    program.output(program.emit(:total(total, :each_row, image)))
+  }
+
+  (zero, nan) = (F32(0), F32.nan())
+  results = fusion.run(fusion.fuse(program), [[zero, -zero, -zero, zero, nan, 1.0, 1.0, nan]])
+  expect model.bits(results) == model.bits([[-zero, -zero, nan, nan], [zero, zero, nan, nan]])
 }
 
 test "inputs that don't fit the plan are refused" {
