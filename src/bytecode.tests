@@ -69,3 +69,13 @@ test "an output is copied if it's an input, a constant or already an output" {
   expect program.instructions[3..]
     == [image, two, doubled].map(value => { Instruction.unary(:identity, value) })
 }
+
+fn refusal(reason: BadInstruction) -> Text { "{reason}" }
+
+test refusal {
+  :unknown_value(7) => "this program has no value v7"
+  :window_outside(Window { top: 2, left: 1, shape: shape(2, 2) }, shape(3, 4)) =>
+    "a 2x2 window at (2, 1) isn't inside a 3x4 array"
+  :no_taps          => "a filter needs at least one tap"
+  :too_many_bytes   => "the program would move more bytes than an Int can count"
+}

@@ -46,3 +46,16 @@ test "an unfused plan has a loop and a buffer for each step" {
     out0 is b4, 20x20
     """
 }
+
+test "an input that's also an output is copied to a buffer" {
+  var program = Program()
+  program.output(program.input(2, 3))
+  expect fusion.listing(fusion.fuse(program)) == """
+    allocate b0, 24 bytes
+    for y, x in 2x3
+      r0 = in0[y, x]
+      r1 = identity(r0)
+      b0[y, x] = r1
+    out0 is b0, 2x3
+    """
+}

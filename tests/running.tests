@@ -1,4 +1,4 @@
-import fusion { Program, Shape, Total }
+import fusion { BadInputs, Program, Shape, Total }
 import random
 import ./model
 import ./samples
@@ -72,4 +72,11 @@ test "inputs that don't fit the plan are refused" {
   expect fusion.run(plan, []) fails :wrong_count(1, 0)
   expect fusion.run(plan, [[1.0, 2.0, 3.0]]) fails :wrong_size(0, _, 3)
   expect fusion.run(plan, [[1.0, 2.0]]) == []
+}
+
+fn refusal(reason: BadInputs) -> Text { "{reason}" }
+
+test refusal {
+  :wrong_count(1, 0)                               => "the plan takes 1 input, not 0"
+  :wrong_size(0, Shape { rows: 1, columns: 2 }, 3) => "input 0 is 1x2, but has 3 pixels"
 }
