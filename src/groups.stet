@@ -133,7 +133,7 @@ pub fn Groups.try_merge(edit self, a: Value, b: Value, budget: Budget) -> Bool {
   if first == last or @groups[first].shape != @groups[last].shape { return false }
   if @groups[first].rank > @groups[last].rank { swap(edit first, edit last) }
   Joint { footprint, common } = @joint(first, last) else return false
-  between = @sort_out(first, last) else return false
+  between = @groups_between(first, last) else return false
   best = @best_arrangement(between, last, footprint)
   if best.peak > @limit(first, between, last, budget) { return false }
 
@@ -194,7 +194,7 @@ fn Groups.joint(edit self, first: Leader, last: Leader) -> Joint? {
 
 // Returns the groups between the two, and marks those that depend on `first`. Returns none if
 // `last` depends on one of those in turn, since the merged loop would then wait for itself.
-fn Groups.sort_out(edit self, first: Leader, last: Leader) -> List<Leader>? {
+fn Groups.groups_between(edit self, first: Leader, last: Leader) -> List<Leader>? {
   @attempt += 1
   @groups[first].follows_in = @attempt
   var between = List<Leader>(), current = first
