@@ -11,3 +11,19 @@
 4. No buffer is overwritten or freed while its contents are needed.
 5. The reported peak is exactly the most that the plan's buffers hold at once.
 6. Fusing never costs me more memory or more traffic than I started with.
+
+## Other rules
+- A step that no output needs is dropped, and doesn't count before or after.
+- Nothing is computed twice to save a temporary.
+- Memory comes before traffic. A merge is refused if it would add more than half of an array to the peak.
+- Loops that share no array aren't merged, since that saves nothing.
+- A dead buffer is reused only for a result of the same size, and is freed instead if keeping it would raise the peak.
+- Registers, running totals and constants count toward neither the peak nor the traffic.
+- A loop's traffic counts each array that it reads once, however many steps or taps read it. A crop counts just its window.
+- Each output has a buffer of its own. One that's an input, a constant or already an output is copied.
+- A sum is added up as an F64, a row at a time, and rounded to F32 at the end.
+- `min` and `max` give NaN if any pixel is NaN, and count -0 as less than 0.
+- Beyond an image's edge, a filter reads the nearest pixel inside.
+- An array has 1 to 2^30 rows and columns. An instruction is refused if the program's bytes would no longer fit in an Int.
+- A refused instruction leaves the program as it was.
+- A value belongs to the program that made it. Another program refuses it only if it has no value of that number.
