@@ -1,5 +1,6 @@
 // Times the pass on long programs, and the survey's plan on full-size images.
 //
+//   bench stacking  plans both stacking jobs for 3,000 exposures, and runs them on 16
 //   bench plan      plans programs of several kinds
 //   bench fused     runs the survey's fused plan
 //   bench unfused   runs it with a loop for each step
@@ -7,6 +8,7 @@
 import fusion { Program }
 import ../demo/survey
 import ./programs
+import ./stacking { Job }
 
 const megabyte = 1_000_000
 
@@ -32,8 +34,38 @@ fn time_running(is_fused: Bool) {
   Console.print("inputs {inputs.sum(input => 4 * input.size)} bytes, peak {plan.after.peak_bytes}")
 }
 
+// Prints the results to standard output and the times to the log, so that builds can be compared.
+fn time_stacking() {
+  for job in Job.all {
+    start = Clock.monotonic()
+    plan = fusion.fuse(stacking.program(job, 4096, 3_000))
+    Log.line("{job.name}: planned 3,000 exposures in {milliseconds_since(start)} ms")
+    Console.print("{plan.before} -> {plan.after}")
+  }
+
+  inputs = stacking.inputs(4096, 16)
+  for job in Job.all {
+    start = Clock.monotonic()
+    plan = fusion.fuse(stacking.program(job, 4096, 16))
+    outputs = fusion.run(plan, inputs)
+    Log.line("{job.name}: ran 16 exposures in {milliseconds_since(start)} ms")
+    Console.print("{plan.after}, pixels {outputs.map(output => checksum(output))}")
+  }
+}
+
+fn milliseconds_since(start: MonotonicTime) -> F64 {
+  F64((Clock.monotonic() - start).micros() / 100) / 10.0
+}
+
+fn checksum(pixels: [F32]) -> u32 {
+  var hash: u32 = 0
+  for pixel in pixels { hash = hash *% 31 +% pixel.bits() }
+  hash
+}
+
 fn main() -> u8 {
   match Env.args() {
+    ["stacking"] => time_stacking()
     ["plan"] => {
       time_planning("survey", survey.program(4096, 70_000))
       time_planning("chain", programs.chain(1_000_000))
@@ -46,7 +78,7 @@ fn main() -> u8 {
     ["fused"] => time_running(true)
     ["unfused"] => time_running(false)
     else => {
-      Log.line("usage: bench plan | fused | unfused")
+      Log.line("usage: bench stacking | plan | fused | unfused")
       return 2
     }
   }

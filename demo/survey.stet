@@ -4,7 +4,7 @@ import fusion { Extent, Program, Shape, Tap, Value, Window }
 import random
 
 // Each row of a raw frame ends in pixels that saw no light, and so measure the amplifier's bias.
-const overscan_columns = 32
+pub const overscan_columns = 32
 
 // The inputs are a dark frame, a flat field and then each raw exposure. The outputs are the stack
 // of the exposures, and a mask of the sources in it.
@@ -18,7 +18,7 @@ pub fn program(side: Extent, exposures: Size) -> Program {
   for _ in 0..exposures {
     raw = p.input(side, side + overscan_columns)
     calibrated = calibrate(edit p, raw, dark, response)
-    stack = p.add(stack, calibrated)
+    stack = p.add(stack, p.subtract(calibrated, p.mean(calibrated)))
   }
 
   sources = detect(edit p, stack)
@@ -27,15 +27,15 @@ pub fn program(side: Extent, exposures: Size) -> Program {
   p
 }
 
-fn calibrate(edit p: Program, raw: Value, dark: Value, response: Value) -> Value {
+// Takes out the bias, the dark current and the uneven response, and zeroes the saturated pixels.
+pub fn calibrate(edit p: Program, raw: Value, dark: Value, response: Value) -> Value {
   shape = p.shape(dark)
   edge = Window { top: 0, left: shape.columns, shape: Shape { ..shape, columns: overscan_columns } }
   bias = p.mean(p.emit(:crop(raw, edge)), :each_row)
   trimmed = p.emit(:crop(raw, Window { top: 0, left: 0, shape }))
   even = p.divide(p.subtract(p.subtract(trimmed, bias), dark), response)
   is_unsaturated = p.emit(:binary(:less, trimmed, p.constant(60_000.0)))
-  masked = p.emit(:select(is_unsaturated, even, p.constant(0.0)))
-  p.subtract(masked, p.mean(masked))
+  p.emit(:select(is_unsaturated, even, p.constant(0.0)))
 }
 
 // Marks the pixels of the smoothed image that are more than five times its root mean square.
