@@ -3,18 +3,24 @@ import random
 import ./model
 import ./samples
 
-// The last is wider than the runner's strips.
+// The last three are run in long strips, which span many rows, or only part of one.
 const shapes: List<Shape> = [
   Shape { rows: 3, columns: 4 },
   Shape { rows: 3, columns: 3 },
   Shape { rows: 4, columns: 1 },
+  Shape { rows: 19, columns: 17 },
+  Shape { rows: 300, columns: 1 },
   Shape { rows: 2, columns: 515 },
 ]
 
 test "a plan gives exactly the pixels that the bytecode describes" (seed: u32) {
   var rng = random.new(seed)
   for shape in shapes {
-    program = samples.program(edit rng, shape, rng.below(if shape.columns > 9 { 12 } else { 60 }))
+    program = samples.program(
+      edit rng,
+      shape,
+      rng.below(if shape.rows * shape.columns > 99 { 12 } else { 60 }),
+    )
     inputs = samples.inputs(edit rng, program)
     expected = model.bits(model.outputs(program, inputs))
     expect model.bits(fusion.run(fusion.unfused(program), inputs)) == expected

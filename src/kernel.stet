@@ -1,0 +1,318 @@
+// Translates a loop's code for the machine that runs it. That machine has one accumulator, so a
+// chain of steps stays in the processor's registers, and a result is only saved if it's needed
+// later.
+
+import ./bytecode { Binary, Shape, Span, Tap, Total, Unary, scalar }
+import ./loop_code { Array, Expression, Loop, Place, Statement }
+
+// Where a loop's register is kept while it isn't in the accumulator.
+pub type Slot = u32
+
+// A Binary, or one with its operands swapped.
+pub type Operator =
+  | add
+  | subtract
+  | subtract_from
+  | multiply
+  | divide
+  | divide_into
+  | min
+  | max
+  | less
+  | greater
+  | equal
+
+// An operation on the accumulator. Its u32 is an index into one of the Kernel's lists.
+pub type Operation =
+  | number(F32)
+  | recall(Slot)
+  | load(u32)    // From a source with the loop's shape.
+  | window(u32)  // From a source that's cropped or repeated.
+  | filter(u32)
+  | reload(u32)  // From a target, before it's replaced.
+  | unary(Unary)
+  | with_slot(Operator, Slot)
+  | with_number(Operator, F32)
+  | select(Slot, Slot)  // The accumulator is the mask.
+  | select_or_number(Slot, F32)
+
+  // The rest leave the accumulator as it is.
+  | save(Slot)
+  | store(u32)
+  | total(u32)
+
+// The loop's pixel (y, x) is the place's pixel `first + y * row_step + x * column_step`.
+pub data Source {
+  place: Place,
+  first: Size = 0,
+  row_step: Size,
+  column_step: Size = 1,
+  taps: List<Tap> = [],
+}
+
+pub fn Source.index_of(self, row: Size, column: Size) -> Int {
+  @first + row * @row_step + column * @column_step
+}
+
+// A total of the whole image has no target, since it's written once the loop has ended.
+pub data Tally { total: Total, buffer: Size, target: u32? }
+
+pub data Kernel {
+  shape: Shape,
+  slot_count: Size,
+  operations: List<Operation> = [],
+  sources: List<Source> = [],
+  targets: List<Size> = [],  // The buffers that are written as the loop goes.
+  tallies: List<Tally> = [],
+}
+
+// Returns a kernel for the loop. `number_in` reads an array that has one pixel.
+pub fn compile(code: Loop, number_in: fn(Place) -> F32) -> Kernel {
+  var nodes = List<Node>(), node_in = List.filled(code.register_count, 0)
+  var kernel = Kernel { shape: code.shape, slot_count: code.register_count }
+  var target_of = Map<Size, u32>()
+  for at, statement in code.body {
+    var node = Node {}
+    match statement {
+      :set(register, expression) => {
+        node.slot = Slot(register)
+        each_register(expression, operand => {
+          node.operands[node.operand_count] = node_in[operand]
+          node.operand_count += 1
+        })
+
+        node.number = number_from(expression, number_in)
+        node_in[register] = at
+      }
+      :store(buffer, register) => {
+        (node.operands[0], node.operand_count) = (node_in[register], 1)
+        target_of[buffer] = kernel.add_target(buffer)
+      }
+      :total(_, _, _, register) => (node.operands[0], node.operand_count) = (node_in[register], 1)
+    }
+
+    for operand in node.operands[..node.operand_count] { nodes[operand].uses_left += 1 }
+    nodes.push(node)
+  }
+
+  var compiler = Compiler { body: code.body, kernel, nodes, target_of }
+  compiler.move_stores_up()
+  for at in 0..code.body.size { compiler.translate(at) }
+  compiler.kernel
+}
+
+// Works out an expression that reads an array of one pixel.
+fn number_from(expression: Expression, number_in: fn(Place) -> F32) -> F32? {
+  match expression {
+    :load(array) | :crop(array, _) if array.shape == scalar => number_in(array.place)
+    :filter(array, taps) if array.shape == scalar => {
+      var sum = F32(0)
+      for tap in taps { sum += tap.weight * number_in(array.place) }
+      sum
+    }
+    else => none
+  }
+}
+
+fn each_register(expression: Expression, visit: fn(Size)) {
+  match expression {
+    :load(_) | :crop(_, _) | :filter(_, _) => {}
+    :unary(_, a) => visit(a)
+    :binary(_, a, b) => for register in [a, b] { visit(register) }
+    :select(mask, a, b) => for register in [mask, a, b] { visit(register) }
+  }
+}
+
+fn Kernel.add_target(edit self, buffer: Size) -> u32 {
+  @targets.push(buffer)
+  u32(@targets.size - 1)
+}
+
+// What's known of one statement. Its operands are the statements that set them.
+type Node {
+  operands: [Int; 3] = [0; 3],
+  operand_count: Size = 0,
+  uses_left: Size = 0,
+  slot: Slot = 0,
+  is_saved: Bool = false,
+  number: F32? = none,       // If it's the same for every pixel.
+  early_store: u32? = none,  // The target that it goes to as soon as it's computed.
+}
+
+type Compiler {
+  body: [Statement],
+  kernel: Kernel,
+  nodes: List<Node>,
+  target_of: Map<Size, u32>,
+  held: Int? = none,  // The statement whose result is in the accumulator.
+}
+
+// Loop code stores its results last. That only matters until the buffer's old pixel has been read.
+fn Compiler.move_stores_up(edit self) {
+  var read_at = List.filled(@kernel.targets.size, -1)
+  for at, statement in @body {
+    if statement is :set(_, :load(array)) and @target_in(array) is some(target) {
+      read_at[target] = at
+    } else if statement is :store(buffer, _) {
+      (result, target) = (@nodes[at].operands[0], @target_of[buffer])
+      edit node = @nodes[result]
+      if read_at[target] < result and node.number is none { node.early_store = target }
+    }
+  }
+}
+
+fn Compiler.target_in(self, array: Array) -> u32? {
+  :buffer(buffer) = array.place else return none
+  @target_of.get(buffer)
+}
+
+fn Compiler.translate(edit self, at: Size) {
+  node = @nodes[at]
+  if node.number is not none { return }
+  match @body[at] {
+    :set(_, expression) => {
+      @emit(@operation_for(expression, node.operands))
+      @held = at
+      if node.early_store is some(target) { @store(at, target) }
+    }
+    :store(buffer, _) => if @nodes[node.operands[0]].early_store is none {
+      @store(node.operands[0], @target_of[buffer])
+    }
+    :total(buffer, total, span, _) => {
+      @bring(node.operands[0])
+      @emit(:total(@add_tally(buffer, total, span)))
+    }
+  }
+}
+
+fn Compiler.store(edit self, result: Int, target: u32) {
+  @bring(result)
+  @emit(:store(target))
+}
+
+// Gets the operands ready, and returns the operation that replaces the accumulator with the result.
+fn Compiler.operation_for(edit self, expression: Expression, operands: [Int; 3]) -> Operation {
+  (a, b, c) = (operands[0], operands[1], operands[2])
+  match expression {
+    :load(array) => @load(array)
+    :crop(array, window) => {
+      first = window.top * array.shape.columns + window.left
+      :window(@add_source(Source { place: array.place, first, row_step: array.shape.columns }))
+    }
+    :filter(array, taps) =>
+      :filter(@add_source(Source { place: array.place, row_step: array.shape.columns, taps }))
+    :unary(operator, _) => {
+      @consume(a)
+      :unary(operator)
+    }
+    :binary(binary, _, _) => {
+      is_swapped = @held != a and (@held == b or @nodes[a].number is not none)
+      (first, second) = if is_swapped { (b, a) } else { (a, b) }
+      operator = operator_for(binary, is_swapped)
+      operation: Operation = if @nodes[second].number is some(number) {
+        :with_number(operator, number)
+      } else {
+        :with_slot(operator, @in_slot(second))
+      }
+
+      @consume(first)
+      operation
+    }
+    :select(_, _, _) => {
+      operation: Operation = if @nodes[c].number is some(number) {
+        :select_or_number(@in_slot(b), number)
+      } else {
+        :select(@in_slot(b), @in_slot(c))
+      }
+
+      @consume(a)
+      operation
+    }
+  }
+}
+
+table operator_for(binary: Binary, is_swapped: Bool) -> Operator {
+  :add      | _     => :add
+  :subtract | false => :subtract
+  :subtract | true  => :subtract_from
+  :multiply | _     => :multiply
+  :divide   | false => :divide
+  :divide   | true  => :divide_into
+  :min      | _     => :min
+  :max      | _     => :max
+  :less     | false => :less
+  :less     | true  => :greater
+  :equal    | _     => :equal
+}
+
+fn Compiler.load(edit self, array: Array) -> Operation {
+  if @target_in(array) is some(target) {
+    @vacate()
+    return :reload(target)
+  }
+
+  source = @add_source(Source {
+    place: array.place,
+    row_step: if array.shape.rows == 1 { 0 } else { array.shape.columns },
+    column_step: Int(array.shape.columns > 1),
+  })
+
+  if array.shape == @kernel.shape { :load(source) } else { :window(source) }
+}
+
+// Adds a source that's about to be read into the accumulator.
+fn Compiler.add_source(edit self, take source: Source) -> u32 {
+  @vacate()
+  @kernel.sources.push(source)
+  u32(@kernel.sources.size - 1)
+}
+
+fn Compiler.add_tally(edit self, buffer: Size, total: Total, span: Span) -> u32 {
+  target: u32? = if span is :each_row { @kernel.add_target(buffer) } else { none }
+  @kernel.tallies.push(Tally { total, buffer, target })
+  u32(@kernel.tallies.size - 1)
+}
+
+// Uses a result from the accumulator, and leaves it there.
+fn Compiler.bring(edit self, result: Int) {
+  if @held != result {
+    @vacate()
+    node = @nodes[result]
+    @emit(if node.number is some(number) { :number(number) } else { :recall(node.slot) })
+    @held = result
+  }
+
+  @nodes[result].uses_left -= 1
+}
+
+// Uses a result from the accumulator, which is then replaced.
+fn Compiler.consume(edit self, result: Int) {
+  @bring(result)
+  @vacate()
+}
+
+// Uses a result from its slot.
+fn Compiler.in_slot(edit self, result: Int) -> Slot {
+  if @nodes[result].is_saved {
+    @nodes[result].uses_left -= 1
+  } else {
+    @bring(result)
+    @save(result)
+  }
+
+  @nodes[result].slot
+}
+
+// Lets the accumulator be replaced.
+fn Compiler.vacate(edit self) {
+  result = @held.take() else return
+  node = @nodes[result]
+  if node.uses_left > 0 and not node.is_saved and node.number is none { @save(result) }
+}
+
+fn Compiler.save(edit self, result: Int) {
+  @emit(:save(@nodes[result].slot))
+  @nodes[result].is_saved = true
+}
+
+fn Compiler.emit(edit self, operation: Operation) { @kernel.operations.push(operation) }

@@ -1,0 +1,255 @@
+// Runs a kernel a strip of pixels at a time. The accumulator holds one strip, in vector registers.
+
+import hint
+import ./bytecode { Shape, Total }
+import ./kernel { Kernel, Operator, Source }
+
+const lanes = 16
+
+// A strip of this many vectors takes half of the registers that AVX-512 has.
+const long_strip = 16
+
+// How many pixels ahead of a strip its arrays are fetched into the cache.
+const lookahead = 1024
+
+type Vectors<n> = [[F32; lanes]; n]
+
+// The pixels that the accumulator holds, which may span several rows.
+data Strip { start: Size, size: Size, row: Size, column: Size }
+
+// Takes the pixels of each of the kernel's sources and targets, and returns each of its tallies.
+pub fn run(kernel: Kernel, sources: [[F32]], edit targets: [List<F32>]) -> List<F64> {
+  if kernel.shape.pixels() < long_strip * lanes / 2 {
+    run_strips<1>(kernel, sources, edit targets)
+  } else {
+    run_strips<long_strip>(kernel, sources, edit targets)
+  }
+}
+
+// No vector register outlasts a call. So an operation that makes one goes through `spare`, and
+// reads the accumulator back from there, or the compiler would keep it in memory throughout.
+simd fn run_strips<n>(kernel: Kernel, sources: [[F32]], edit targets: [List<F32>]) -> List<F64> {
+  width = n * lanes
+  (shape, end) = (kernel.shape, kernel.shape.pixels())
+  var slots = List.filled(kernel.slot_count * width, F32(0)), spare = List.filled(width, F32(0))
+  var totals = kernel.tallies.map(tally => start_of(tally.total))
+  var held: Vectors<n> = [[F32(0); lanes]; n], row: Size = 0, column: Size = 0
+  for start in 0..end by width {
+    strip = Strip { start, size: min(width, end - start), row, column }
+    is_full = strip.size == width
+    for operation in kernel.operations {
+      match operation {
+        :number(number) => update(edit held, (_, _) => number)
+        :recall(slot) => load(slots[slot * width..], edit held)
+        :load(index) => if is_full {
+          stream(sources[index], start, edit held)
+        } else {
+          copy_start(sources[index][start..], strip.size, edit spare)
+          load(spare, edit held)
+        }
+        :window(index) => {
+          source = kernel.sources[index]
+          if column + width > shape.columns {
+            gather(source, sources[index], shape, strip, edit spare)
+            load(spare, edit held)
+          } else if source.column_step == 0 {
+            number = sources[index][source.index_of(row, column)]
+            update(edit held, (_, _) => number)
+          } else {
+            stream(sources[index], source.index_of(row, column), edit held)
+          }
+        }
+        :filter(index) => {
+          filter(kernel.sources[index], sources[index], shape, strip, edit spare)
+          load(spare, edit held)
+        }
+        :reload(index) => if is_full {
+          stream(targets[index], start, edit held)
+        } else {
+          copy_start(targets[index][start..], strip.size, edit spare)
+          load(spare, edit held)
+        }
+        :unary(:identity) => {}
+        :unary(:negate) => update(edit held, (a, _) => -a)
+        :unary(:abs) => update(edit held, (a, _) => a.abs())
+        :unary(:sqrt) => update(edit held, (a, _) => a.sqrt())
+        :with_slot(operator, slot) => {
+          other = slots[slot * width..][..width]
+          combine(operator, edit held, at => other[at])
+        }
+        :with_number(operator, number) => combine(operator, edit held, _ => number)
+        :select(a, b) => {
+          (chosen, other) = (slots[a * width..][..width], slots[b * width..][..width])
+          update(edit held, (mask, at) => select(mask, chosen[at], other[at]))
+        }
+        :select_or_number(a, number) => {
+          chosen = slots[a * width..][..width]
+          update(edit held, (mask, at) => select(mask, chosen[at], number))
+        }
+        :save(slot) => store(held, edit slots[slot * width..])
+        :store(index) => if is_full {
+          store(held, edit targets[index][start..])
+        } else {
+          store(held, edit spare)
+          copy_start(spare, strip.size, edit targets[index][start..])
+          load(spare, edit held)
+        }
+        :total(index) => {
+          store(held, edit spare)
+          tally = kernel.tallies[index]
+          if tally.target is some(target) {
+            total_rows(tally.total, spare, shape, strip, edit totals[index], edit targets[target])
+          } else {
+            totals[index] = accumulate(tally.total, totals[index], spare[..strip.size])
+          }
+
+          load(spare, edit held)
+        }
+      }
+    }
+
+    column += width
+    if column >= shape.columns {
+      (row, column) = (row + column / shape.columns, column % shape.columns)
+    }
+  }
+
+  totals
+}
+
+// Replaces each pixel, given its value and its position in the strip.
+inline fn update<n>(edit held: Vectors<n>, pixel: fn(F32, Int) -> F32) {
+  for vector in 0..n {
+    for lane in 0..lanes {
+      held[vector][lane] = pixel(held[vector][lane], vector * lanes + lane)
+    }
+  }
+}
+
+inline fn load<n>(pixels: [F32], edit held: Vectors<n>) {
+  strip = pixels[..n * lanes]
+  update(edit held, (_, at) => strip[at])
+}
+
+inline fn stream<n>(pixels: [F32], start: Int, edit held: Vectors<n>) {
+  for vector in 0..n { pixels.prefetch(start + lookahead + vector * lanes) }
+  load(pixels[start..], edit held)
+}
+
+inline fn store<n>(held: Vectors<n>, edit pixels: [F32]) {
+  edit strip = pixels[..n * lanes]
+  for vector in 0..n {
+    for lane in 0..lanes { strip[vector * lanes + lane] = held[vector][lane] }
+  }
+}
+
+inline fn combine<n>(operator: Operator, edit held: Vectors<n>, other: fn(Int) -> F32) {
+  match operator {
+    :add => update(edit held, (a, at) => a + other(at))
+    :subtract => update(edit held, (a, at) => a - other(at))
+    :subtract_from => update(edit held, (a, at) => other(at) - a)
+    :multiply => update(edit held, (a, at) => a * other(at))
+    :divide => update(edit held, (a, at) => a / other(at))
+    :divide_into => update(edit held, (a, at) => other(at) / a)
+    :min => update(edit held, (a, at) => min(a, other(at)))
+    :max => update(edit held, (a, at) => max(a, other(at)))
+    :less => update(edit held, (a, at) => mask_of(a < other(at)))
+    :greater => update(edit held, (a, at) => mask_of(other(at) < a))
+    :equal => update(edit held, (a, at) => mask_of(a == other(at)))
+  }
+}
+
+inline fn mask_of(is_set: Bool) -> F32 {
+  if is_set { 1.0 } else { 0.0 }
+}
+
+inline fn select(mask: F32, chosen: F32, other: F32) -> F32 {
+  if mask != 0.0 { chosen } else { other }
+}
+
+fn copy_start(from: [F32], count: Size, edit to: [F32]) { to[..count].copy_from(from[..count]) }
+
+// Visits the part of the strip that's in each row, with its `start` counted from the strip's.
+inline fn Strip.each_row(self, shape: Shape, visit: fn(Strip)) {
+  var start = 0, row = @row, column = @column
+  while start < @size {
+    size = min(shape.columns - column, @size - start)
+    visit(Strip { start, size, row, column })
+    (start, row, column) = (start + size, row + 1, 0)
+  }
+}
+
+fn gather(source: Source, pixels: [F32], shape: Shape, strip: Strip, edit out: [F32]) {
+  hint.no_inline()
+  strip.each_row(shape, part => {
+    first = source.index_of(part.row, part.column)
+    edit to = out[part.start..][..part.size]
+    if source.column_step == 0 {
+      to.fill(pixels[first])
+    } else {
+      to.copy_from(pixels[first..][..part.size])
+    }
+  })
+}
+
+fn filter(source: Source, pixels: [F32], shape: Shape, strip: Strip, edit out: [F32]) {
+  hint.no_inline()
+  out.fill(0.0)
+  strip.each_row(shape, part => {
+    for tap in source.taps {
+      row = pixels.chunk((part.row + tap.down).clamp(0, shape.rows - 1), shape.columns)
+      add_tap(row, part.column + tap.right, tap.weight, edit out[part.start..][..part.size])
+    }
+  })
+}
+
+// Adds the weighted pixels of a row from `start` on, where the row's ends repeat without limit.
+simd fn add_tap(row: [F32], start: Int, weight: F32, edit out: [F32]) {
+  inside = (-start).clamp(0, out.size)
+  beyond = (row.size - start).clamp(0, out.size)
+  for i in 0..inside { out[i] += weight * row[0] }
+  for i in beyond..out.size { out[i] += weight * row[row.size - 1] }
+  if inside < beyond {
+    edit sums = out[inside..beyond]
+    pixels = row[start + inside..][..sums.size]
+    for i in 0..sums.size { sums[i] += weight * pixels[i] }
+  }
+}
+
+// Writes the total of each row that ends in the strip, and keeps that of one that doesn't.
+fn total_rows(
+  total: Total,
+  pixels: [F32],
+  shape: Shape,
+  strip: Strip,
+  edit so_far: F64,
+  edit out: [F32],
+) {
+  hint.no_inline()
+  strip.each_row(shape, part => {
+    so_far = accumulate(total, so_far, pixels[part.start..][..part.size])
+    if part.column + part.size == shape.columns {
+      out[part.row] = F32(replace(edit so_far, start_of(total)))
+    }
+  })
+}
+
+fn start_of(total: Total) -> F64 {
+  match total {
+    :sum => 0.0
+    :min => F64.infinity()
+    :max => -F64.infinity()
+  }
+}
+
+// An F32 would stop growing after some millions of pixels, so a total is kept as an F64.
+fn accumulate(total: Total, so_far: F64, pixels: [F32]) -> F64 {
+  var result = so_far
+  match total {
+    :sum => for pixel in pixels { result += F64(pixel) }
+    :min => for pixel in pixels { result = min(result, F64(pixel)) }
+    :max => for pixel in pixels { result = max(result, F64(pixel)) }
+  }
+
+  result
+}
