@@ -40,6 +40,7 @@ pub type Operation =
   | save(Slot)
   | store(u32)
   | total(u32)
+  | estimate(u32)  // Adds to a sum of the whole image, in any order.
 
 // The loop's pixel (y, x) is the place's pixel `first + y * row_step + x * column_step`.
 pub data Source {
@@ -66,39 +67,52 @@ pub data Kernel {
   tallies: List<Tally> = [],
 }
 
-// Returns a kernel for the loop. `number_in` reads an array that has one pixel.
-pub fn compile(code: Loop, number_in: fn(Place) -> F32) -> Kernel {
-  var nodes = List<Node>(), node_in = List.filled(code.register_count, 0)
+// Returns a kernel for those of the loop's stores and totals that are wanted, and what they need.
+// `number_in` reads an array that has one pixel.
+pub fn compile(
+  code: Loop,
+  is_wanted: fn(Statement) -> Bool,
+  number_in: fn(Place) -> F32,
+) -> Kernel {
+  var nodes = nodes_of(code, number_in), target_of = Map<Size, u32>()
   var kernel = Kernel { shape: code.shape, slot_count: code.register_count }
-  var target_of = Map<Size, u32>()
-  for at, statement in code.body {
-    var node = Node {}
-    match statement {
-      :set(register, expression) => {
-        node.slot = Slot(register)
-        each_register(expression, operand => {
-          node.operands[node.operand_count] = node_in[operand]
-          node.operand_count += 1
-        })
-
-        node.number = number_from(expression, number_in)
-        node_in[register] = at
-      }
-      :store(buffer, register) => {
-        (node.operands[0], node.operand_count) = (node_in[register], 1)
-        target_of[buffer] = kernel.add_target(buffer)
-      }
-      :total(_, _, _, register) => (node.operands[0], node.operand_count) = (node_in[register], 1)
+  for at, statement in reverse code.body {
+    nodes[at].is_needed = if statement is :set(_, _) {
+      nodes[at].uses_left > 0
+    } else {
+      is_wanted(statement)
     }
 
+    node = nodes[at]
+    if not node.is_needed { continue }
     for operand in node.operands[..node.operand_count] { nodes[operand].uses_left += 1 }
-    nodes.push(node)
+    if statement is :store(buffer, _) { target_of[buffer] = kernel.add_target(buffer) }
   }
 
   var compiler = Compiler { body: code.body, kernel, nodes, target_of }
   compiler.move_stores_up()
   for at in 0..code.body.size { compiler.translate(at) }
   compiler.kernel
+}
+
+fn nodes_of(code: Loop, number_in: fn(Place) -> F32) -> List<Node> {
+  var nodes = List<Node>(), node_in = List.filled(code.register_count, 0)
+  for at, statement in code.body {
+    var node = Node {}
+    each_register(statement, operand => {
+      node.operands[node.operand_count] = node_in[operand]
+      node.operand_count += 1
+    })
+
+    if statement is :set(register, expression) {
+      (node.slot, node.number) = (Slot(register), number_from(expression, number_in))
+      node_in[register] = at
+    }
+
+    nodes.push(node)
+  }
+
+  nodes
 }
 
 // Works out an expression that reads an array of one pixel.
@@ -114,13 +128,23 @@ fn number_from(expression: Expression, number_in: fn(Place) -> F32) -> F32? {
   }
 }
 
-fn each_register(expression: Expression, visit: fn(Size)) {
-  match expression {
-    :load(_) | :crop(_, _) | :filter(_, _) => {}
-    :unary(_, a) => visit(a)
-    :binary(_, a, b) => for register in [a, b] { visit(register) }
-    :select(mask, a, b) => for register in [mask, a, b] { visit(register) }
+// Visits the registers that a statement reads.
+fn each_register(statement: Statement, visit: fn(Size)) {
+  match statement {
+    :set(_, :load(_) | :crop(_, _) | :filter(_, _)) => {}
+    :set(_, :unary(_, a)) | :store(_, a) | :total(_, _, _, a) => visit(a)
+    :set(_, :binary(_, a, b)) => for register in [a, b] { visit(register) }
+    :set(_, :select(mask, a, b)) => for register in [mask, a, b] { visit(register) }
   }
+}
+
+// Has its sums added up in order, which takes running all of it as one band.
+pub fn Kernel.in_order(take self) -> Kernel {
+  for edit operation in @operations {
+    if operation is :estimate(tally) { operation = :total(tally) }
+  }
+
+  self
 }
 
 fn Kernel.add_target(edit self, buffer: Size) -> u32 {
@@ -132,6 +156,7 @@ fn Kernel.add_target(edit self, buffer: Size) -> u32 {
 type Node {
   operands: [Int; 3] = [0; 3],
   operand_count: Size = 0,
+  is_needed: Bool = false,
   uses_left: Size = 0,
   slot: Slot = 0,
   is_saved: Bool = false,
@@ -151,6 +176,7 @@ type Compiler {
 fn Compiler.move_stores_up(edit self) {
   var read_at = List.filled(@kernel.targets.size, -1)
   for at, statement in @body {
+    if not @nodes[at].is_needed { continue }
     if statement is :set(_, :load(array)) and @target_in(array) is some(target) {
       read_at[target] = at
     } else if statement is :store(buffer, _) {
@@ -168,7 +194,7 @@ fn Compiler.target_in(self, array: Array) -> u32? {
 
 fn Compiler.translate(edit self, at: Size) {
   node = @nodes[at]
-  if node.number is not none { return }
+  if not node.is_needed or node.number is not none { return }
   match @body[at] {
     :set(_, expression) => {
       @emit(@operation_for(expression, node.operands))
@@ -180,7 +206,8 @@ fn Compiler.translate(edit self, at: Size) {
     }
     :total(buffer, total, span, _) => {
       @bring(node.operands[0])
-      @emit(:total(@add_tally(buffer, total, span)))
+      tally = @add_tally(buffer, total, span)
+      @emit(if total is :sum and span is :whole_image { :estimate(tally) } else { :total(tally) })
     }
   }
 }

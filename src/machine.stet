@@ -3,6 +3,7 @@
 import hint
 import ./bytecode { Shape, Total }
 import ./kernel { Kernel, Operator, Source }
+import ./sums { Part }
 
 const lanes = 16
 
@@ -17,24 +18,49 @@ type Vectors<n> = [[F32; lanes]; n]
 // The pixels that the accumulator holds, which may span several rows.
 data Strip { start: Size, size: Size, row: Size, column: Size }
 
-// Takes the pixels of each of the kernel's sources and targets, and returns each of its tallies.
-pub fn run(kernel: Kernel, sources: [[F32]], edit targets: [List<F32>]) -> List<F64> {
-  if kernel.shape.pixels() < long_strip * lanes / 2 {
-    run_strips<1>(kernel, sources, edit targets)
+// Some consecutive pixels of a loop. It holds whole rows if the kernel totals each row.
+pub data Band { start: Size, end: Size }
+
+// A `total` operation gives the first, and an `estimate` the second.
+pub data Subtotal { in_order: F64, estimate: Part }
+
+// Takes the pixels of each of the kernel's sources and targets, and returns the band's share of
+// each of its tallies.
+pub fn run(
+  kernel: Kernel,
+  band: Band,
+  sources: [[F32]],
+  edit targets: [List<F32>],
+) -> List<Subtotal> {
+  if band.end - band.start < long_strip * lanes / 2 {
+    run_strips<1>(kernel, band, sources, edit targets)
   } else {
-    run_strips<long_strip>(kernel, sources, edit targets)
+    run_strips<long_strip>(kernel, band, sources, edit targets)
   }
+}
+
+// A Subtotal so far, with an estimate for each lane.
+type Running {
+  in_order: F64,
+  sums: [F64; lanes] = [0.0; lanes],
+  magnitudes: [F64; lanes] = [0.0; lanes],
 }
 
 // No vector register outlasts a call. So an operation that makes one goes through `spare`, and
 // reads the accumulator back from there, or the compiler would keep it in memory throughout.
-simd fn run_strips<n>(kernel: Kernel, sources: [[F32]], edit targets: [List<F32>]) -> List<F64> {
+simd fn run_strips<n>(
+  kernel: Kernel,
+  band: Band,
+  sources: [[F32]],
+  edit targets: [List<F32>],
+) -> List<Subtotal> {
   width = n * lanes
-  (shape, end) = (kernel.shape, kernel.shape.pixels())
+  (shape, end) = (kernel.shape, band.end)
   var slots = List.filled(kernel.slot_count * width, F32(0)), spare = List.filled(width, F32(0))
-  var totals = kernel.tallies.map(tally => start_of(tally.total))
-  var held: Vectors<n> = [[F32(0); lanes]; n], row: Size = 0, column: Size = 0
-  for start in 0..end by width {
+  var totals = kernel.tallies.map(tally => Running { in_order: start_of(tally.total) })
+  var held: Vectors<n> = [[F32(0); lanes]; n]
+  var row: Size = band.start / shape.columns, column: Size = band.start % shape.columns
+  for start in band.start..end by width {
     strip = Strip { start, size: min(width, end - start), row, column }
     is_full = strip.size == width
     for operation in kernel.operations {
@@ -94,13 +120,21 @@ simd fn run_strips<n>(kernel: Kernel, sources: [[F32]], edit targets: [List<F32>
           copy_start(spare, strip.size, edit targets[index][start..])
           load(spare, edit held)
         }
+        :estimate(index) => if is_full {
+          add_lanes(held, edit totals[index])
+        } else {
+          store(held, edit spare)
+          add_few(spare[..strip.size], edit totals[index])
+          load(spare, edit held)
+        }
         :total(index) => {
           store(held, edit spare)
+          edit so_far = totals[index].in_order
           tally = kernel.tallies[index]
           if tally.target is some(target) {
-            total_rows(tally.total, spare, shape, strip, edit totals[index], edit targets[target])
+            total_rows(tally.total, spare, shape, strip, edit so_far, edit targets[target])
           } else {
-            totals[index] = accumulate(tally.total, totals[index], spare[..strip.size])
+            so_far = accumulate(tally.total, so_far, spare[..strip.size])
           }
 
           load(spare, edit held)
@@ -114,7 +148,11 @@ simd fn run_strips<n>(kernel: Kernel, sources: [[F32]], edit targets: [List<F32>
     }
   }
 
-  totals
+  count = end - band.start
+  totals.map(total => Subtotal {
+    in_order: total.in_order,
+    estimate: Part { count, sum: total.sums.sum(), magnitude: total.magnitudes.sum() },
+  })
 }
 
 // Replaces each pixel, given its value and its position in the strip.
@@ -140,6 +178,24 @@ inline fn store<n>(held: Vectors<n>, edit pixels: [F32]) {
   edit strip = pixels[..n * lanes]
   for vector in 0..n {
     for lane in 0..lanes { strip[vector * lanes + lane] = held[vector][lane] }
+  }
+}
+
+inline fn add_lanes<n>(held: Vectors<n>, edit total: Running) {
+  var sums = [0.0; lanes], magnitudes = [F32(0); lanes]
+  for vector in 0..n {
+    for lane in 0..lanes { sums[lane] += F64(held[vector][lane]) }
+    for lane in 0..lanes { magnitudes[lane] += held[vector][lane].abs() }
+  }
+
+  for lane in 0..lanes { total.sums[lane] += sums[lane] }
+  for lane in 0..lanes { total.magnitudes[lane] += F64(magnitudes[lane]) }
+}
+
+fn add_few(pixels: [F32], edit total: Running) {
+  for pixel in pixels {
+    total.sums[0] += F64(pixel)
+    total.magnitudes[0] += F64(pixel.abs())
   }
 }
 

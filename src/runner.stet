@@ -1,10 +1,11 @@
 // Runs a plan's loop code in the plan's buffers.
 
-import ./bytecode { Shape, bytes_per_pixel }
-import ./kernel
-import ./loop_code { Loop, Place }
-import ./machine
+import ./bytecode { Shape, Total, bytes_per_pixel }
+import ./kernel { Kernel }
+import ./loop_code { Loop, Place, Statement }
+import ./machine { Band, Subtotal }
 import ./plan { Plan }
+import ./sums
 
 pub type BadInputs =
   | wrong_count(Size, Size)        // How many are needed, and how many were given.
@@ -20,29 +21,31 @@ pub BadInputs is Shown {
   }
 }
 
-pub fn run(plan: Plan, inputs: [List<F32>]) -> List<List<F32>> fails BadInputs {
+// A loop is cut into bands of about `band_size` pixels. That never changes a result.
+pub fn run(plan: Plan, inputs: [List<F32>], band_size: Size = 1 << 16) -> List<List<F32>>
+    fails BadInputs {
   if inputs.size != plan.inputs.size { fail :wrong_count(plan.inputs.size, inputs.size) }
   for index, shape in plan.inputs {
     if inputs[index].size != shape.pixels() { fail :wrong_size(index, shape, inputs[index].size) }
   }
 
   (allocations, releases) = (plan.allocations(), plan.releases())
-  var memory = Memory { inputs, buffers: List.filled(plan.buffers.size, List<F32>()) }
+  var runner = Runner { inputs, buffers: List.filled(plan.buffers.size, List<F32>()), band_size }
   for index, code in plan.loops {
     for buffer in allocations[index] {
-      memory.buffers[buffer] = List.filled(plan.buffers[buffer].bytes / bytes_per_pixel, F32(0))
+      runner.buffers[buffer] = List.filled(plan.buffers[buffer].bytes / bytes_per_pixel, F32(0))
     }
 
-    run_loop(code, edit memory)
-    for buffer in releases[index] { memory.buffers[buffer] = [] }
+    runner.run_loop(code)
+    for buffer in releases[index] { runner.buffers[buffer] = [] }
   }
 
-  plan.outputs.map(output => replace(edit memory.buffers[output.buffer], []))
+  plan.outputs.map(output => replace(edit runner.buffers[output.buffer], []))
 }
 
-type Memory { inputs: [List<F32>], buffers: List<List<F32>> }
+type Runner { inputs: [List<F32>], buffers: List<List<F32>>, band_size: Size }
 
-fn Memory.pixels(self, place: Place) -> [F32] {
+fn Runner.pixels(self, place: Place) -> [F32] {
   match place {
     :input(index) => @inputs[index]
     :buffer(index) => @buffers[index]
@@ -50,17 +53,86 @@ fn Memory.pixels(self, place: Place) -> [F32] {
   }
 }
 
-fn Memory.number_in(self, place: Place) -> F32 {
+fn Runner.number_in(self, place: Place) -> F32 {
   if place is :constant(number) { number } else { @pixels(place)[0] }
 }
 
-fn run_loop(code: Loop, edit memory: Memory) {
-  compiled = kernel.compile(code, place => memory.number_in(place))
-  var targets = compiled.targets.map(buffer => memory.buffers[buffer].take())
-  sources = compiled.sources.map(source => memory.pixels(source.place))
-  totals = machine.run(compiled, sources, edit targets)
-  for at, buffer in compiled.targets { memory.buffers[buffer] = targets[at].take() }
-  for at, tally in compiled.tallies {
-    if tally.target is none { memory.buffers[tally.buffer][0] = F32(totals[at]) }
+fn Runner.compile(self, code: Loop, is_wanted: fn(Statement) -> Bool) -> Kernel {
+  kernel.compile(code, is_wanted, place => @number_in(place))
+}
+
+fn Runner.run_loop(edit self, code: Loop) {
+  whole = @compile(code, _ => true)
+  if code.shape.pixels() <= @band_size / 16 {
+    @run_in_order(whole)
+  } else if @would_spoil_a_sum(code, whole) {
+    @run_in_bands(code, @compile(code, is_whole_sum))
+    @run_in_bands(code, @compile(code, statement => not is_whole_sum(statement)))
+  } else {
+    @run_in_bands(code, whole)
   }
+}
+
+fn is_whole_sum(statement: Statement) -> Bool { statement is :total(_, :sum, :whole_image, _) }
+
+// Whether the loop replaces an array that it would need if a sum had to be added up again.
+fn Runner.would_spoil_a_sum(self, code: Loop, whole: Kernel) -> Bool {
+  if not whole.operations.any(operation => operation is :reload(_)) { return false }
+  replaced = Set.of(whole.targets)
+  @compile(code, is_whole_sum).sources
+    .any(source => { source.place is :buffer(buffer) and replaced.has(buffer) })
+}
+
+fn Runner.run_in_order(edit self, take compiled: Kernel) {
+  ordered = compiled.in_order()
+  subtotals = @run_bands(ordered, ordered.shape.pixels())[0]
+  for at, tally in ordered.tallies {
+    if tally.target is none { @buffers[tally.buffer][0] = F32(subtotals[at].in_order) }
+  }
+}
+
+fn Runner.run_in_bands(edit self, code: Loop, compiled: Kernel) {
+  has_row_totals = compiled.tallies.any(tally => tally.target is not none)
+  band_size = if has_row_totals { @band_size.round_up(code.shape.columns) } else { @band_size }
+  bands = @run_bands(compiled, band_size)
+
+  var unsettled = Set<Size>()
+  for at, tally in compiled.tallies {
+    if tally.target is not none { continue }
+    if combine(tally.total, bands.map(subtotals => subtotals[at])) is some(total) {
+      @buffers[tally.buffer][0] = total
+    } else {
+      unsettled.add(tally.buffer)
+    }
+  }
+
+  if not unsettled.is_empty() {
+    @run_in_order(@compile(code, statement => {
+      statement is :total(buffer, _, _, _) and unsettled.has(buffer)
+    }))
+  }
+}
+
+fn combine(total: Total, bands: [Subtotal]) -> F32? {
+  if total is :sum { return sums.settle(bands.map(band => band.estimate)) }
+  var best = bands[0].in_order
+  for band in bands {
+    best = if total is :min { min(best, band.in_order) } else { max(best, band.in_order) }
+  }
+
+  F32(best)
+}
+
+// Returns each band's subtotals.
+fn Runner.run_bands(edit self, compiled: Kernel, band_size: Size) -> List<List<Subtotal>> {
+  var targets = compiled.targets.map(buffer => @buffers[buffer].take())
+  sources = compiled.sources.map(source => @pixels(source.place))
+  pixels = compiled.shape.pixels()
+  bands = List.filled_by(pixels.ceil_div(band_size), at => {
+    band = Band { start: at * band_size, end: min((at + 1) * band_size, pixels) }
+    machine.run(compiled, band, sources, edit targets)
+  })
+
+  for at, buffer in compiled.targets { @buffers[buffer] = targets[at].take() }
+  bands
 }

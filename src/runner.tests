@@ -1,0 +1,48 @@
+// The package's own tests are too small to be cut into bands, so these ask for small bands.
+
+import fusion { Program }
+import random
+import ../tests/model
+import ../tests/samples
+
+fn is_faithful(program: Program, inputs: [List<F32>], band_size: Size) -> Bool {
+  results = run(fusion.fuse(program), inputs, band_size)
+  model.bits(results) == model.bits(model.outputs(program, inputs))
+}
+
+test "the size of the bands never changes a pixel" (seed: u32) {
+  var rng = random.new(seed)
+  for (rows, columns, band_size) in [(5, 7, 1), (5, 7, 16), (9, 1, 2), (3, 290, 300)] {
+    program = samples.program(
+      edit rng,
+      Shape { rows, columns },
+      rng.below(if columns > 9 { 12 } else { 60 }),
+    )
+    expect is_faithful(program, samples.inputs(edit rng, program), band_size)
+  }
+}
+
+// In order, each faint pixel is lost. In any other, they tip the sum over to the next F32.
+fn delicate_pixels() -> List<F32> { [F32(16777216.0), 1.0] + List.filled(598, F32(1e-9)) }
+
+test "a sum that depends on the order is added up in order" {
+  var program = Program()
+  image = program.input(2, 300)
+  program.output(program.sum(image))
+  program.output(program.sum(program.multiply(image, image)))
+  program.output(program.sum(image, :each_row))
+  expect is_faithful(program, [delicate_pixels()], each(7, 256, 600))
+}
+
+test "even if its loop replaces the pixels that it adds up" {
+  var program = Program()
+  raw = program.input(2, 300)
+  image = program.emit(:unary(:abs, raw))
+  scaled = program.multiply(image, program.emit(:total(:max, :whole_image, image)))
+  program.output(program.sum(scaled))
+  program.output(program.add(scaled, scaled))
+
+  plan = fusion.fuse(program)
+  expect plan.loops.size == 2 and plan.buffers.count(buffer => buffer.bytes > 4) == 1
+  expect is_faithful(program, [delicate_pixels()], each(7, 256, 600))
+}
