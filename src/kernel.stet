@@ -2,7 +2,7 @@
 // chain of steps stays in the processor's registers, and a result is only saved if it's needed
 // later.
 
-import ./bytecode { Binary, Shape, Span, Tap, Total, Unary, scalar }
+import ./bytecode { Binary, Shape, Tap, Total, Unary, scalar }
 import ./loop_code { Array, Expression, Loop, Place, Statement }
 
 // Where a loop's register is kept while it isn't in the accumulator.
@@ -55,6 +55,14 @@ pub fn Source.index_of(self, row: Size, column: Size) -> Int {
   @first + row * @row_step + column * @column_step
 }
 
+// A buffer that's written as the loop goes, with a number for each pixel or for each row.
+pub data Target { buffer: Size, is_by_row: Bool }
+
+// How many numbers a target gets from this many pixels.
+pub fn Target.share_of(self, pixels: Size, shape: Shape) -> Size {
+  if @is_by_row { pixels / shape.columns } else { pixels }
+}
+
 // A total of the whole image has no target, since it's written once the loop has ended.
 pub data Tally { total: Total, buffer: Size, target: u32? }
 
@@ -63,7 +71,7 @@ pub data Kernel {
   slot_count: Size,
   operations: List<Operation> = [],
   sources: List<Source> = [],
-  targets: List<Size> = [],  // The buffers that are written as the loop goes.
+  targets: List<Target> = [],
   tallies: List<Tally> = [],
 }
 
@@ -86,7 +94,10 @@ pub fn compile(
     node = nodes[at]
     if not node.is_needed { continue }
     for operand in node.operands[..node.operand_count] { nodes[operand].uses_left += 1 }
-    if statement is :store(buffer, _) { target_of[buffer] = kernel.add_target(buffer) }
+    if statement is :store(buffer, _) | :total(buffer, _, :each_row, _) {
+      target_of[buffer] = u32(kernel.targets.size)
+      kernel.targets.push(Target { buffer, is_by_row: statement is not :store(_, _) })
+    }
   }
 
   var compiler = Compiler { body: code.body, kernel, nodes, target_of }
@@ -147,11 +158,6 @@ pub fn Kernel.in_order(take self) -> Kernel {
   self
 }
 
-fn Kernel.add_target(edit self, buffer: Size) -> u32 {
-  @targets.push(buffer)
-  u32(@targets.size - 1)
-}
-
 // What's known of one statement. Its operands are the statements that set them.
 type Node {
   operands: [Int; 3] = [0; 3],
@@ -187,6 +193,7 @@ fn Compiler.move_stores_up(edit self) {
   }
 }
 
+// The target that would replace the array as the loop goes.
 fn Compiler.target_in(self, array: Array) -> u32? {
   :buffer(buffer) = array.place else return none
   @target_of.get(buffer)
@@ -206,7 +213,7 @@ fn Compiler.translate(edit self, at: Size) {
     }
     :total(buffer, total, span, _) => {
       @bring(node.operands[0])
-      tally = @add_tally(buffer, total, span)
+      tally = @add_tally(buffer, total)
       @emit(if total is :sum and span is :whole_image { :estimate(tally) } else { :total(tally) })
     }
   }
@@ -294,9 +301,8 @@ fn Compiler.add_source(edit self, take source: Source) -> u32 {
   u32(@kernel.sources.size - 1)
 }
 
-fn Compiler.add_tally(edit self, buffer: Size, total: Total, span: Span) -> u32 {
-  target: u32? = if span is :each_row { @kernel.add_target(buffer) } else { none }
-  @kernel.tallies.push(Tally { total, buffer, target })
+fn Compiler.add_tally(edit self, buffer: Size, total: Total) -> u32 {
+  @kernel.tallies.push(Tally { total, buffer, target: @target_of.get(buffer) })
   u32(@kernel.tallies.size - 1)
 }
 

@@ -24,18 +24,18 @@ pub data Band { start: Size, end: Size }
 // A `total` operation gives the first, and an `estimate` the second.
 pub data Subtotal { in_order: F64, estimate: Part }
 
-// Takes the pixels of each of the kernel's sources and targets, and returns the band's share of
-// each of its tallies.
+// Takes each of the kernel's sources, and a way to reach the band's part of each target. Returns
+// the band's share of each tally.
 pub fn run(
   kernel: Kernel,
   band: Band,
   sources: [[F32]],
-  edit targets: [List<F32>],
+  with_target: fn(u32, fn(edit [F32])),
 ) -> List<Subtotal> {
   if band.end - band.start < long_strip * lanes / 2 {
-    run_strips<1>(kernel, band, sources, edit targets)
+    run_strips<1>(kernel, band, sources, with_target)
   } else {
-    run_strips<long_strip>(kernel, band, sources, edit targets)
+    run_strips<long_strip>(kernel, band, sources, with_target)
   }
 }
 
@@ -52,7 +52,7 @@ simd fn run_strips<n>(
   kernel: Kernel,
   band: Band,
   sources: [[F32]],
-  edit targets: [List<F32>],
+  with_target: fn(u32, fn(edit [F32])),
 ) -> List<Subtotal> {
   width = n * lanes
   (shape, end) = (kernel.shape, band.end)
@@ -60,9 +60,10 @@ simd fn run_strips<n>(
   var totals = kernel.tallies.map(tally => Running { in_order: start_of(tally.total) })
   var held: Vectors<n> = [[F32(0); lanes]; n]
   var row: Size = band.start / shape.columns, column: Size = band.start % shape.columns
+  first_row = row
   for start in band.start..end by width {
     strip = Strip { start, size: min(width, end - start), row, column }
-    is_full = strip.size == width
+    (is_full, offset) = (strip.size == width, start - band.start)
     for operation in kernel.operations {
       match operation {
         :number(number) => update(edit held, (_, _) => number)
@@ -89,12 +90,14 @@ simd fn run_strips<n>(
           filter(kernel.sources[index], sources[index], shape, strip, edit spare)
           load(spare, edit held)
         }
-        :reload(index) => if is_full {
-          stream(targets[index], start, edit held)
-        } else {
-          copy_start(targets[index][start..], strip.size, edit spare)
-          load(spare, edit held)
-        }
+        :reload(index) => with_target(index, (edit target) => {
+          if is_full {
+            stream(target, offset, edit held)
+          } else {
+            copy_start(target[offset..], strip.size, edit spare)
+            load(spare, edit held)
+          }
+        })
         :unary(:identity) => {}
         :unary(:negate) => update(edit held, (a, _) => -a)
         :unary(:abs) => update(edit held, (a, _) => a.abs())
@@ -113,13 +116,16 @@ simd fn run_strips<n>(
           update(edit held, (mask, at) => select(mask, chosen[at], number))
         }
         :save(slot) => store(held, edit slots[slot * width..])
-        :store(index) => if is_full {
-          store(held, edit targets[index][start..])
-        } else {
-          store(held, edit spare)
-          copy_start(spare, strip.size, edit targets[index][start..])
-          load(spare, edit held)
-        }
+        :store(index) => with_target(index, (edit target) => {
+          if is_full {
+            fetch_ahead<n>(target, offset)
+            store(held, edit target[offset..])
+          } else {
+            store(held, edit spare)
+            copy_start(spare, strip.size, edit target[offset..])
+            load(spare, edit held)
+          }
+        })
         :estimate(index) => if is_full {
           add_lanes(held, edit totals[index])
         } else {
@@ -132,7 +138,16 @@ simd fn run_strips<n>(
           edit so_far = totals[index].in_order
           tally = kernel.tallies[index]
           if tally.target is some(target) {
-            total_rows(tally.total, spare, shape, strip, edit so_far, edit targets[target])
+            with_target(target, (edit rows) => {
+              total_rows(
+                tally.total,
+                spare,
+                shape,
+                strip,
+                edit so_far,
+                edit rows[row - first_row..],
+              )
+            })
           } else {
             so_far = accumulate(tally.total, so_far, spare[..strip.size])
           }
@@ -169,8 +184,12 @@ inline fn load<n>(pixels: [F32], edit held: Vectors<n>) {
   update(edit held, (_, at) => strip[at])
 }
 
-inline fn stream<n>(pixels: [F32], start: Int, edit held: Vectors<n>) {
+inline fn fetch_ahead<n>(pixels: [F32], start: Int) {
   for vector in 0..n { pixels.prefetch(start + lookahead + vector * lanes) }
+}
+
+inline fn stream<n>(pixels: [F32], start: Int, edit held: Vectors<n>) {
+  fetch_ahead<n>(pixels, start)
   load(pixels[start..], edit held)
 }
 
@@ -285,7 +304,7 @@ fn total_rows(
   strip.each_row(shape, part => {
     so_far = accumulate(total, so_far, pixels[part.start..][..part.size])
     if part.column + part.size == shape.columns {
-      out[part.row] = F32(replace(edit so_far, start_of(total)))
+      out[part.row - strip.row] = F32(replace(edit so_far, start_of(total)))
     }
   })
 }

@@ -1,9 +1,10 @@
 // Runs a plan's loop code in the plan's buffers.
 
+import ./bands
 import ./bytecode { Shape, Total, bytes_per_pixel }
 import ./kernel { Kernel }
 import ./loop_code { Loop, Place, Statement }
-import ./machine { Band, Subtotal }
+import ./machine { Subtotal }
 import ./plan { Plan }
 import ./sums
 
@@ -77,8 +78,8 @@ fn is_whole_sum(statement: Statement) -> Bool { statement is :total(_, :sum, :wh
 
 // Whether the loop replaces an array that it would need if a sum had to be added up again.
 fn Runner.would_spoil_a_sum(self, code: Loop, whole: Kernel) -> Bool {
-  if not whole.operations.any(operation => operation is :reload(_)) { return false }
-  replaced = Set.of(whole.targets)
+  if whole.targets.is_empty() or not code.body.any(is_whole_sum) { return false }
+  replaced = Set.of(whole.targets.map(target => target.buffer))
   @compile(code, is_whole_sum).sources
     .any(source => { source.place is :buffer(buffer) and replaced.has(buffer) })
 }
@@ -94,12 +95,12 @@ fn Runner.run_in_order(edit self, take compiled: Kernel) {
 fn Runner.run_in_bands(edit self, code: Loop, compiled: Kernel) {
   has_row_totals = compiled.tallies.any(tally => tally.target is not none)
   band_size = if has_row_totals { @band_size.round_up(code.shape.columns) } else { @band_size }
-  bands = @run_bands(compiled, band_size)
+  by_band = @run_bands(compiled, band_size)
 
   var unsettled = Set<Size>()
   for at, tally in compiled.tallies {
     if tally.target is not none { continue }
-    if combine(tally.total, bands.map(subtotals => subtotals[at])) is some(total) {
+    if combine(tally.total, by_band.map(subtotals => subtotals[at])) is some(total) {
       @buffers[tally.buffer][0] = total
     } else {
       unsettled.add(tally.buffer)
@@ -113,10 +114,10 @@ fn Runner.run_in_bands(edit self, code: Loop, compiled: Kernel) {
   }
 }
 
-fn combine(total: Total, bands: [Subtotal]) -> F32? {
-  if total is :sum { return sums.settle(bands.map(band => band.estimate)) }
-  var best = bands[0].in_order
-  for band in bands {
+fn combine(total: Total, subtotals: [Subtotal]) -> F32? {
+  if total is :sum { return sums.settle(subtotals.map(band => band.estimate)) }
+  var best = subtotals[0].in_order
+  for band in subtotals {
     best = if total is :min { min(best, band.in_order) } else { max(best, band.in_order) }
   }
 
@@ -125,14 +126,9 @@ fn combine(total: Total, bands: [Subtotal]) -> F32? {
 
 // Returns each band's subtotals.
 fn Runner.run_bands(edit self, compiled: Kernel, band_size: Size) -> List<List<Subtotal>> {
-  var targets = compiled.targets.map(buffer => @buffers[buffer].take())
+  var targets = compiled.targets.map(target => @buffers[target.buffer].take())
   sources = compiled.sources.map(source => @pixels(source.place))
-  pixels = compiled.shape.pixels()
-  bands = List.filled_by(pixels.ceil_div(band_size), at => {
-    band = Band { start: at * band_size, end: min((at + 1) * band_size, pixels) }
-    machine.run(compiled, band, sources, edit targets)
-  })
-
-  for at, buffer in compiled.targets { @buffers[buffer] = targets[at].take() }
-  bands
+  subtotals = bands.run(compiled, band_size, sources, edit targets)
+  for at, target in compiled.targets { @buffers[target.buffer] = targets[at].take() }
+  subtotals
 }
