@@ -68,7 +68,7 @@ pub data Tally { total: Total, buffer: Size, target: u32? }
 
 pub data Kernel {
   shape: Shape,
-  slot_count: Size,
+  slot_count: Size = 0,
   operations: List<Operation> = [],
   sources: List<Source> = [],
   targets: List<Target> = [],
@@ -83,7 +83,7 @@ pub fn compile(
   number_in: fn(Place) -> F32,
 ) -> Kernel {
   var nodes = nodes_of(code, number_in), target_of = Map<Size, u32>()
-  var kernel = Kernel { shape: code.shape, slot_count: code.register_count }
+  var kernel = Kernel { shape: code.shape }
   for at, statement in reverse code.body {
     nodes[at].is_needed = if statement is :set(_, _) {
       nodes[at].uses_left > 0
@@ -100,7 +100,14 @@ pub fn compile(
     }
   }
 
-  var compiler = Compiler { body: code.body, kernel, nodes, target_of }
+  var compiler = Compiler {
+    body: code.body,
+    kernel,
+    nodes,
+    target_of,
+    slot_of: List.filled(code.register_count, none),
+  }
+
   compiler.move_stores_up()
   for at in 0..code.body.size { compiler.translate(at) }
   compiler.kernel
@@ -116,7 +123,7 @@ fn nodes_of(code: Loop, number_in: fn(Place) -> F32) -> List<Node> {
     })
 
     if statement is :set(register, expression) {
-      (node.slot, node.number) = (Slot(register), number_from(expression, number_in))
+      (node.register, node.number) = (register, number_from(expression, number_in))
       node_in[register] = at
     }
 
@@ -164,8 +171,8 @@ type Node {
   operand_count: Size = 0,
   is_needed: Bool = false,
   uses_left: Size = 0,
-  slot: Slot = 0,
-  is_saved: Bool = false,
+  register: Size = 0,
+  slot: Slot? = none,        // Once it has been saved.
   number: F32? = none,       // If it's the same for every pixel.
   early_store: u32? = none,  // The target that it goes to as soon as it's computed.
 }
@@ -175,7 +182,8 @@ type Compiler {
   kernel: Kernel,
   nodes: List<Node>,
   target_of: Map<Size, u32>,
-  held: Int? = none,  // The statement whose result is in the accumulator.
+  slot_of: List<Slot?>,  // For each register that has needed one.
+  held: Int? = none,     // The statement whose result is in the accumulator.
 }
 
 // Loop code stores its results last. That only matters until the buffer's old pixel has been read.
@@ -311,7 +319,13 @@ fn Compiler.bring(edit self, result: Int) {
   if @held != result {
     @vacate()
     node = @nodes[result]
-    @emit(if node.number is some(number) { :number(number) } else { :recall(node.slot) })
+    @emit(
+      if node.number is some(number) {
+        :number(number)
+      } else {
+        :recall(node.slot else panic("a result is saved before it's replaced"))
+      }
+    )
     @held = result
   }
 
@@ -326,26 +340,32 @@ fn Compiler.consume(edit self, result: Int) {
 
 // Uses a result from its slot.
 fn Compiler.in_slot(edit self, result: Int) -> Slot {
-  if @nodes[result].is_saved {
+  if @nodes[result].slot is some(slot) {
     @nodes[result].uses_left -= 1
-  } else {
-    @bring(result)
-    @save(result)
+    return slot
   }
 
-  @nodes[result].slot
+  @bring(result)
+  @save(result)
 }
 
 // Lets the accumulator be replaced.
 fn Compiler.vacate(edit self) {
   result = @held.take() else return
   node = @nodes[result]
-  if node.uses_left > 0 and not node.is_saved and node.number is none { @save(result) }
+  if node.uses_left > 0 and node.slot is none and node.number is none { _ = @save(result) }
 }
 
-fn Compiler.save(edit self, result: Int) {
-  @emit(:save(@nodes[result].slot))
-  @nodes[result].is_saved = true
+fn Compiler.save(edit self, result: Int) -> Slot {
+  register = @nodes[result].register
+  slot = @slot_of[register] else {
+    @kernel.slot_count += 1
+    Slot(@kernel.slot_count - 1)
+  }
+
+  (@slot_of[register], @nodes[result].slot) = (slot, slot)
+  @emit(:save(slot))
+  slot
 }
 
 fn Compiler.emit(edit self, operation: Operation) { @kernel.operations.push(operation) }

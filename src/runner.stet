@@ -5,6 +5,7 @@ import ./bytecode { Shape, Total, bytes_per_pixel }
 import ./kernel { Kernel }
 import ./loop_code { Loop, Place, Statement }
 import ./machine { Subtotal }
+import ./passes
 import ./plan { Plan }
 import ./sums
 
@@ -63,25 +64,15 @@ fn Runner.compile(self, code: Loop, is_wanted: fn(Statement) -> Bool) -> Kernel 
 }
 
 fn Runner.run_loop(edit self, code: Loop) {
-  whole = @compile(code, _ => true)
-  if code.shape.pixels() <= @band_size / 16 {
-    @run_in_order(whole)
-  } else if @would_spoil_a_sum(code, whole) {
-    @run_in_bands(code, @compile(code, is_whole_sum))
-    @run_in_bands(code, @compile(code, statement => not is_whole_sum(statement)))
+  // Below a sixteenth of a band, setting a pass up takes about as long as running it.
+  most_passes = code.shape.pixels() / @band_size.ceil_div(16)
+  if most_passes == 0 {
+    @run_in_order(@compile(code, _ => true))
   } else {
-    @run_in_bands(code, whole)
+    for pass in passes.split(code, place => @number_in(place), most_passes) {
+      @run_in_bands(code, pass)
+    }
   }
-}
-
-fn is_whole_sum(statement: Statement) -> Bool { statement is :total(_, :sum, :whole_image, _) }
-
-// Whether the loop replaces an array that it would need if a sum had to be added up again.
-fn Runner.would_spoil_a_sum(self, code: Loop, whole: Kernel) -> Bool {
-  if whole.targets.is_empty() or not code.body.any(is_whole_sum) { return false }
-  replaced = Set.of(whole.targets.map(target => target.buffer))
-  @compile(code, is_whole_sum).sources
-    .any(source => { source.place is :buffer(buffer) and replaced.has(buffer) })
 }
 
 fn Runner.run_in_order(edit self, take compiled: Kernel) {

@@ -1,6 +1,6 @@
 // The package's own tests are too small to be cut into bands, so these ask for small bands.
 
-import fusion { Program }
+import fusion { Program, Value }
 import random
 import ../tests/model
 import ../tests/samples
@@ -45,4 +45,14 @@ test "even if its loop replaces the pixels that it adds up" {
   plan = fusion.fuse(program)
   expect plan.loops.size == 2 and plan.buffers.count(buffer => buffer.bytes > 4) == 1
   expect is_faithful(program, [delicate_pixels()], each(7, 256, 600))
+}
+
+test "a loop with many results gives each of them" (seed: u32) {
+  var rng = random.new(seed)
+  var program = samples.program(edit rng, Shape { rows: 4, columns: 5 }, rng.below(80))
+  for at in 0..program.instructions.size {
+    if rng.chance(0.4) { program.output(Value(at)) }
+  }
+
+  expect is_faithful(program, samples.inputs(edit rng, program), rng.between(1, 20))
 }
