@@ -1,4 +1,5 @@
 import random
+import ../tests/plain_groups
 import ../tests/samples
 import ./buffers
 import ./bytecode { Window }
@@ -121,4 +122,25 @@ test "after any merges, the estimated peak is the one that the buffers get" (see
   merged = groups.into_schedule(steps)
   placement = buffers.with_reuse(program, merged)
   expect buffers.peak_bytes(placement.buffers, merged.loops.size) == estimated
+}
+
+test "any merges have the same outcome as in the plain version" (seed: u32) {
+  var rng = random.new(seed)
+  program = samples.program(edit rng, Shape { rows: 3, columns: 4 }, rng.below(200))
+  steps = steps_of(program)
+  var groups = Groups(program, steps), plain = plain_groups.Groups(program, steps)
+  var at = 0, ceiling = plain.peak_bytes(), allowance = 0
+  for _ in 0..rng.below(400) {
+    if rng.chance(0.05) {
+      (ceiling, allowance) = (ceiling + rng.below(50), rng.below(ceiling))
+    }
+
+    if rng.chance(0.5) { at = rng.below(steps.size) }
+    other = if rng.chance(0.5) { rng.below(steps.size) } else { max(0, at - rng.below(6)) }
+    expect groups.try_merge(steps[at], steps[other], Budget { ceiling, allowance })
+      == plain.try_merge(steps[at], steps[other], plain_groups.Budget { ceiling, allowance })
+  }
+
+  expect groups.peak_bytes() == plain.peak_bytes()
+  expect groups.into_schedule(steps).loops == plain.into_schedule(steps).loops
 }
