@@ -2,7 +2,7 @@ import random
 import ../tests/plain_groups
 import ../tests/samples
 import ./buffers
-import ./bytecode { Window }
+import ./bytecode { Shape, Window }
 import ./schedule
 
 const unlimited = Budget { ceiling: Int.max_value(), allowance: Int.max_value() }
