@@ -7,7 +7,7 @@ import ./bytecode { Program, Value }
 import ./order { Footprint, Order }
 import ./reads { Leader, Overlap, Reads }
 import ./schedule { Schedule, loop_shape }
-import ./stretch { Estimate, Stretch }
+import ./stretch { Bundling, Estimate, Marking, Stretch }
 
 // A merge may not raise the peak above `ceiling`, nor noticeably above both `allowance` and what
 // the groups that it disturbs need already.
@@ -24,7 +24,7 @@ pub type Groups {
   program: read Program,
   reads: Reads,
   order: Order,
-  merged_into: List<Leader>,  // A union-find forest, whose roots are the leaders.
+  bundling: Bundling,
 
   // These describe the latest attempt to merge.
   overlap: Overlap = Overlap {},
@@ -34,14 +34,14 @@ pub type Groups {
 }
 
 // Starts with a group for each of the steps, which have to be in the program's order.
-pub fn Groups.new(program: Program, steps: [Value]) -> Groups {
+pub fn Groups.new(program: Program, steps: [Value], bundling: Bundling = Bundling {}) -> Groups {
   reads = Reads(program, steps)
   order = Order(program, steps, reads)
   Groups {
     program,
     reads,
     order,
-    merged_into: List.filled_by(program.instructions.size, at => Leader(at)),
+    bundling,
     late: Estimate(program, :late),
     early: Estimate(program, :early),
   }
@@ -54,16 +54,14 @@ pub fn Groups.has_one_reader(self, step: Value) -> Bool {
   @reads.readers[step].count == 1 and not @reads.readers[step].is_output
 }
 
-pub fn Groups.peak_bytes(self) -> Int {
-  var peak = 0
-  @order.each(leader => { peak = max(peak, @order.during(leader)) })
-  peak
-}
+pub fn Groups.peak_bytes(self) -> Int { @order.peak_bytes() }
 
 // Puts the groups of two steps in one loop if that's allowed, and says whether anything changed.
 pub fn Groups.try_merge(edit self, a: Value, b: Value, budget: Budget) -> Bool {
   var first = @leader_of(a), last = @leader_of(b)
   if first == last or loop_shape(@program, a) != loop_shape(@program, b) { return false }
+  @order.unbundle(first)
+  @order.unbundle(last)
   if @order.groups[first].rank > @order.groups[last].rank { swap(edit first, edit last) }
   merged = @joint(first, last) else return false
   if @order.groups[first].next == last {
@@ -110,11 +108,14 @@ fn Groups.merge_neighbors(
   merged: Footprint,
   budget: Budget,
 ) -> Bool {
-  limit = budget.limit(max(@order.during(first), @order.during(last)), merged.image_bytes)
+  limit = budget.limit(
+    max(@order.groups[first].during(), @order.groups[last].during()),
+    merged.image_bytes,
+  )
   if merged.during(@order.groups[last].after) > limit { return false }
 
   (previous, later) = (@order.groups[first].previous, @order.groups[last])
-  leader = @unite(first, last)
+  leader = unite(edit @reads, edit @order, first, last, @overlap)
   edit group = @order.groups[leader]
   (group.footprint, group.after, group.rank) = (merged, later.after, later.rank)
   @order.join(previous, leader)
@@ -122,7 +123,6 @@ fn Groups.merge_neighbors(
   true
 }
 
-// Runs the merged group as late as it can or as early, whichever takes less memory.
 fn Groups.merge_across(
   edit self,
   first: Leader,
@@ -130,44 +130,54 @@ fn Groups.merge_across(
   merged: Footprint,
   budget: Budget,
 ) -> Bool {
-  @stretch.gather(edit @order, @reads, first, last)
-  if not @stretch.mark(@order, @reads) { return false }
-
-  @late.update(@stretch, @program, @order, @reads, merged)
-  var is_early = false
-  if @stretch.has_choice() {
-    @early.update(@stretch, @program, @order, @reads, merged)
-    is_early = (@early.peak, @early.total) < (@late.peak, @late.total)
+  var marking = @survey(first, last, merged)
+  if marking is :divided {
+    @stretch.unbundle(edit @order)
+    marking = @survey(first, last, merged)
   }
 
+  // The merged group runs as late as it can or as early, whichever takes less memory.
+  is_early = @stretch.has_choice() and (@early.peak, @early.total) < (@late.peak, @late.total)
   best = if is_early { @early } else { @late }
-  if best.peak > budget.limit(@stretch.peak, merged.image_bytes) { return false }
+  is_allowed = marking is :ordered and best.peak <= budget.limit(@stretch.peak, merged.image_bytes)
+  if is_allowed {
+    best.move_last_reads(edit @reads)
+    leader = unite(edit @reads, edit @order, first, last, @overlap)
+    @stretch.rearrange(edit @order, best, leader)
+  }
 
-  best.move_last_reads(edit @reads)
-  leader = @reads.unite(first, last, @overlap)
-  (@merged_into[first], @merged_into[last]) = (leader, leader)
-  @stretch.rearrange(edit @order, best, leader)
-  true
+  @stretch.bundle(edit @order, @reads, @bundling)
+  is_allowed
 }
 
-fn Groups.unite(edit self, first: Leader, last: Leader) -> Leader {
-  leader = @reads.unite(first, last, @overlap)
-  (@merged_into[first], @merged_into[last]) = (leader, leader)
+// Marks the stretch between two groups, and estimates each timing that it allows.
+fn Groups.survey(edit self, first: Leader, last: Leader, merged: Footprint) -> Marking {
+  @stretch.gather(edit @order, @reads, first, last)
+  marking = @stretch.mark(edit @order, @reads)
+  if marking is not :ordered { return marking }
+  @late.update(@stretch, @program, @order, @reads, merged)
+  if @late.is_divided { return :divided }
+  if not @stretch.has_choice() { return :ordered }
+  @early.update(@stretch, @program, @order, @reads, merged)
+  if @early.is_divided { :divided } else { :ordered }
+}
+
+fn unite(
+  edit reads: Reads,
+  edit order: Order,
+  first: Leader,
+  last: Leader,
+  overlap: Overlap,
+) -> Leader {
+  leader = reads.unite(first, last, overlap)
+  (order.merged_into[first], order.merged_into[last]) = (leader, leader)
   leader
 }
 
-fn Groups.leader_of(edit self, step: Value) -> Leader {
-  var current = Leader(step)
-  while @merged_into[current] != current {
-    @merged_into[current] = @merged_into[@merged_into[current]]
-    current = @merged_into[current]
-  }
-
-  current
-}
+fn Groups.leader_of(edit self, step: Value) -> Leader { @order.leader_of(Leader(step)) }
 
 pub fn Groups.into_schedule(take self, steps: [Value]) -> Schedule {
-  var loop_of = List.filled(@merged_into.size, u32(0)), count = 0
+  var loop_of = List.filled(@order.groups.size, u32(0)), count = 0
   @order.each(leader => {
     loop_of[leader] = u32(count)
     count += 1

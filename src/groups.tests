@@ -128,7 +128,8 @@ test "any merges have the same outcome as in the plain version" (seed: u32) {
   var rng = random.new(seed)
   program = samples.program(edit rng, Shape { rows: 3, columns: 4 }, rng.below(200))
   steps = steps_of(program)
-  var groups = Groups(program, steps), plain = plain_groups.Groups(program, steps)
+  bundling = Bundling { shortest_stretch: rng.below(12), fewest_parts: rng.between(1, 5) }
+  var groups = Groups(program, steps, bundling), plain = plain_groups.Groups(program, steps)
   var at = 0, ceiling = plain.peak_bytes(), allowance = 0
   for _ in 0..rng.below(400) {
     if rng.chance(0.05) {

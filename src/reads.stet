@@ -38,6 +38,9 @@ pub fn Read.reader(self) -> Leader { @owner[inward] }
 
 pub fn Read.source(self) -> Leader { @owner[outward] }
 
+// The group that this read leads to, from the one whose list it's in.
+pub fn Read.far_end(self, direction: Direction) -> Leader { @owner[1 - direction] }
+
 // How other groups use a step's result.
 pub data Readers {
   is_output: Bool = false,

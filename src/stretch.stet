@@ -1,17 +1,27 @@
 // The part of the order from one group to another, and how it could run if those two were merged.
 
 import ./bytecode { Program }
-import ./order { Footprint, Order }
-import ./reads { Leader, ReadId, Reads, inward, no_read, outward }
+import ./order { Footprint, Order, no_bundle, no_group }
+import ./reads { Direction, Leader, ReadId, Reads, inward, no_read, outward }
 
-// A group of the stretch, and whether it depends on the first, or the last depends on it.
+// Bundling pays only where many groups are passed over.
+pub data Bundling {
+  shortest_stretch: Size = 256,
+  fewest_parts: Size = 12,
+  highest_degree: Size = 16,
+}
+
+// A group or a bundle, and whether it depends on the first group, or the last depends on it.
 pub data Item {
-  leader: Leader,
+  leader: Leader,  // A bundle's first.
+  bundle: u32,
   footprint: Footprint,
   read_count: Int,
   follows: Bool = false,
   precedes: Bool = false,
 }
+
+fn Item.is_bundle(self) -> Bool { @bundle != no_bundle }
 
 // Whether the merged group runs as late as it can, or as early. Groups on the same side of it keep
 // their order.
@@ -30,6 +40,8 @@ pub type Stretch {
   edges: List<(u32, u32)> = [],  // From a source's position to its reader's, sorted by either.
   first_visit: Int = 0,
   outward_count: Int = 0,
+  group_count: Int = 0,
+  has_bundles: Bool = false,
 }
 
 pub fn Stretch.new() -> Stretch { Stretch {} }
@@ -37,72 +49,152 @@ pub fn Stretch.new() -> Stretch { Stretch {} }
 pub fn Stretch.gather(edit self, edit order: Order, reads: Reads, first: Leader, last: Leader) {
   @first_visit += @items.size
   @items.clear()
-  var leader = first, peak = 0, outward_count = 0
+  @has_bundles = false
+  var leader = first, peak = 0, outward_count = 0, group_count = 0
   loop {
-    edit group = order.groups[leader]
-    group.visit = @first_visit + @items.size
-    @items.push(Item {
-      leader,
-      footprint: group.footprint,
-      read_count: reads.count(leader, inward),
-    })
-
-    peak = max(peak, group.footprint.during(group.after))
-    if leader == last { break }
-    outward_count += reads.count(leader, outward)
-    leader = group.next
+    bundle = order.groups[leader].bundle
+    edit unit = order.unit(leader)
+    unit.visit = @first_visit + @items.size
+    peak = max(peak, unit.during())
+    footprint = unit.footprint
+    if bundle == no_bundle {
+      @items.push(Item { leader, bundle, footprint, read_count: reads.count(leader, inward) })
+      if leader == last { break }
+      outward_count += reads.count(leader, outward)
+      group_count += 1
+      leader = order.groups[leader].next
+    } else {
+      @has_bundles = true
+      members = order.bundles[bundle]
+      @items.push(Item { leader, bundle, footprint, read_count: members.neighbors[inward].size })
+      outward_count += members.neighbors[outward].size
+      group_count += members.size
+      leader = order.groups[members.tail].next
+    }
   }
 
-  (@peak, @after, @outward_count) = (peak, order.groups[last].after, outward_count)
+  (@peak, @after) = (peak, order.groups[last].after)
+  (@outward_count, @group_count) = (outward_count, group_count)
 }
 
 // Returns a negative number for a group that isn't in the stretch.
 fn Stretch.position_of(self, order: Order, leader: Leader) -> Int {
-  order.groups[leader].visit - @first_visit
+  order.unit(leader).visit - @first_visit
 }
 
-// Marks the items that follow and precede. Returns false if one does both, since the merged loop
-// would then wait for itself.
-pub fn Stretch.mark(edit self, order: Order, reads: Reads) -> Bool {
-  @find_edges(order, reads)
+// What marking a stretch has found.
+pub type Marking =
+  | ordered
+  | circular  // A group both follows and precedes, so the merged loop would wait for itself.
+  | divided   // Just some of a bundle may follow or precede, so it has to be broken up.
+
+// Marks the items that follow and precede.
+pub fn Stretch.mark(edit self, edit order: Order, reads: Reads) -> Marking {
+  @find_edges(edit order, reads)
   end = @items.size - 1
   @items[0].follows = true
   for (source, reader) in @edges {
     if @items[source].follows { @items[reader].follows = true }
   }
 
-  if @items[end].follows { return false }
+  if @divides_a_bundle(edit order) { return :divided }
+  if @items[end].follows { return :circular }
   @items[end].precedes = true
   for (source, reader) in reverse @edges {
     if @items[reader].precedes { @items[source].precedes = true }
   }
 
-  true
+  if @divides_a_bundle(edit order) { :divided } else { :ordered }
+}
+
+// A mark holds for all of a bundle if its ancestor or descendant has that mark too.
+fn Stretch.divides_a_bundle(self, edit order: Order) -> Bool {
+  if not @has_bundles { return false }
+  @items.any(item => {
+    if not item.is_bundle() { return false }
+    (ancestor, descendant) =
+      (order.bundles[item.bundle].ancestor, order.bundles[item.bundle].descendant)
+    (item.follows and @item_with(edit order, ancestor)?.follows != true)
+      or (item.precedes and @item_with(edit order, descendant)?.precedes != true)
+  })
+}
+
+fn Stretch.item_with(self, edit order: Order, step: Leader) -> Item? {
+  if step == no_group { return none }
+  leader = order.leader_of(step)
+  @items.get(@position_of(order, leader))
 }
 
 // Lists the reads within the stretch, apart from the last group's of the first. A group may have
 // thousands of reads in one direction, so this goes by whichever has fewer.
-fn Stretch.find_edges(edit self, order: Order, reads: Reads) {
+fn Stretch.find_edges(edit self, edit order: Order, reads: Reads) {
   var edges = @edges.take()
   edges.clear()
   end = @items.size - 1
   if @items[1..].sum(item => item.read_count) <= @outward_count {
     for at in 1..=end {
-      reads.each(@items[at].leader, inward, id => {
-        source = @position_of(order, reads.all[id].source())
+      @each_neighbor(edit order, reads, at, inward, source => {
         if source >= Int(at == end) { edges.push((u32(source), u32(at))) }
       })
     }
   } else {
     for at in 0..end {
-      reads.each(@items[at].leader, outward, id => {
-        reader = @position_of(order, reads.all[id].reader())
+      @each_neighbor(edit order, reads, at, outward, reader => {
         if reader >= 0 and (at, reader) != (0, end) { edges.push((u32(at), u32(reader))) }
       })
     }
   }
 
   @edges = edges
+}
+
+// Visits the positions of the groups that an item reads from, or that read from it.
+inline fn Stretch.each_neighbor(
+  self,
+  edit order: Order,
+  reads: Reads,
+  at: Int,
+  direction: Direction,
+  visit: fn(Int),
+) {
+  item = @items[at]
+  if not item.is_bundle() {
+    reads.each(
+      item.leader,
+      direction,
+      id => visit(@position_of(order, reads.all[id].far_end(direction))),
+    )
+    return
+  }
+
+  for index in 0..order.bundles[item.bundle].neighbors[direction].size {
+    leader = order.leader_of(order.bundles[item.bundle].neighbors[direction][index])
+    visit(@position_of(order, leader))
+  }
+}
+
+pub fn Stretch.unbundle(self, edit order: Order) {
+  for item in @items { order.unbundle(item.leader) }
+}
+
+// Bundles each run of items that are marked alike, since the next stretch is likely to pass over
+// much the same groups. Such a run is still together if the stretch has been rearranged.
+pub fn Stretch.bundle(self, edit order: Order, reads: Reads, bundling: Bundling) {
+  if @group_count < bundling.shortest_stretch { return }
+  (first, last) = (@items[0].leader, @items[@items.size - 1].leader)
+  runs = @items[1..@items.size - 1].chunks_by(item => {
+    is_busy = not item.is_bundle() and reads.degree(item.leader) > bundling.highest_degree
+    (item.follows, item.precedes, is_busy)
+  })
+
+  for run in runs {
+    item = run[0]
+    is_busy = not item.is_bundle() and reads.degree(item.leader) > bundling.highest_degree
+    if run.size < bundling.fewest_parts or is_busy { continue }
+    ancestor = if item.follows { first } else { no_group }
+    descendant = if item.precedes { last } else { no_group }
+    order.bundle(reads, run.map(part => part.leader), ancestor, descendant)
+  }
 }
 
 // Whether some group could run on either side of the merged one.
@@ -114,7 +206,9 @@ pub fn Stretch.has_choice(self) -> Bool {
 pub type Estimate {
   pub readonly timing: Timing,
   pub readonly peak: Int = 0,
+  // Of each group's peak, give or take an amount that timing can't change.
   pub readonly total: i128 = 0,
+  pub readonly is_divided: Bool = false,  // Whether it failed, for want of seeing inside a bundle.
   footprints: List<Footprint> = [],  // For each item. The last is the merged group's.
   last_reads: List<ReadId> = [],  // The reads that would become their values' last.
   seen_in: List<Int>,  // For each value, the latest stretch in which a reader took it over.
@@ -137,34 +231,48 @@ pub fn Estimate.update(
   end = items.size - 1
   @last_reads.clear()
   @footprints.clear()
-  var reads_before = 0, reads_after = 0
+  @is_divided = false
+  var before = Side {}, behind = Side {}
   for item in items {
     @footprints.push(item.footprint)
-    if item.goes_before(timing) {
-      reads_before += item.read_count
-    } else {
-      reads_after += item.read_count
-    }
+    if item.goes_before(timing) { before.add(item) } else { behind.add(item) }
   }
 
   @footprints[end] = merged
 
   // A value is held for longer if its last reader goes before and another goes after. That can be
   // found from either side, and looking from the first takes about twice as long.
-  if 2 * reads_before < reads_after {
+  if not before.has_hidden_reads
+      and (behind.has_hidden_reads or 2 * before.read_count < behind.read_count) {
     @search_before(stretch, program, order, reads)
-  } else {
+  } else if not behind.has_hidden_reads {
     @search_after(stretch, program, order, reads)
+  } else {
+    @is_divided = true
   }
 
   // This works backward, since what's in use at the end is the same in any order.
   var after = stretch.after, peak = 0, total = i128(0)
   stretch.each_backward(timing, at => {
     during = @footprints[at].during(after)
-    (peak, total, after) = (max(peak, during), total + during, @footprints[at].before(after))
+    total += if items[at].is_bundle() {
+      i128(during) * order.bundles[items[at].bundle].size
+    } else {
+      i128(during)
+    }
+
+    (peak, after) = (max(peak, during), @footprints[at].before(after))
   })
 
   (@peak, @total) = (peak, total)
+}
+
+// The items on one side of the merged group. A bundle's reads can't be listed.
+type Side { read_count: Int = 0, has_hidden_reads: Bool = false }
+
+inline fn Side.add(edit self, item: Item) {
+  @read_count += item.read_count
+  if item.is_bundle() and item.read_count > 0 { @has_hidden_reads = true }
 }
 
 // Visits the items' positions in the reverse of their new order. The last stands for the first too.
@@ -186,7 +294,7 @@ fn Estimate.search_before(
   reads: Reads,
 ) {
   for from, item in stretch.items {
-    if not item.goes_before(@timing) { continue }
+    if item.is_bundle() or not item.goes_before(@timing) { continue }
     reads.each(item.leader, inward, id => {
       value = reads.all[id].value
       if reads.readers[value].last != id { return }
@@ -210,7 +318,7 @@ fn Estimate.search_after(
 ) {
   stamp = stretch.first_visit + 1
   for to, item in reverse stretch.items {
-    if item.goes_before(@timing) { continue }
+    if item.is_bundle() or item.goes_before(@timing) { continue }
     reads.each(item.leader, inward, id => {
       value = reads.all[id].value
       last = reads.readers[value].last
@@ -237,6 +345,11 @@ inline fn Estimate.hand_over(
 ) {
   end = stretch.items.size - 1
   if to == 0 and from == end { return }
+  if stretch.items[from].is_bundle() or stretch.items[to].is_bundle() {
+    @is_divided = true
+    return
+  }
+
   value = reads.all[heir].value
   var was_same_pixel = reads.all[reads.readers[value].last].is_same_pixel
   if from == end and was_same_pixel {
@@ -259,14 +372,14 @@ pub fn Estimate.move_last_reads(self, edit reads: Reads) {
 // longer than it was, so there are enough ranks for it.
 pub fn Stretch.rearrange(self, edit order: Order, estimate: Estimate, merged: Leader) {
   (first, last) = (order.groups[@items[0].leader], order.groups[@items[@items.size - 1].leader])
-  var next = last.next, rank = last.rank + 1, after = @after
+  var next = last.next, rank = Int(last.rank), after = @after
   @each_backward(estimate.timing, at => {
     leader = if at == @items.size - 1 { merged } else { @items[at].leader }
-    rank -= 1
-    edit group = order.groups[leader]
-    (group.footprint, group.after, group.rank) = (estimate.footprints[at], after, rank)
-    after = group.footprint.before(after)
-    order.join(leader, next)
+    edit unit = order.unit(leader)
+    (unit.footprint, unit.after, unit.rank) = (estimate.footprints[at], after, u32(rank))
+    after = unit.footprint.before(after)
+    rank -= order.size_of(leader)
+    order.join(order.tail_of(leader), next)
     next = leader
   })
 
