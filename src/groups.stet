@@ -26,6 +26,10 @@ pub type Groups {
   order: Order,
   bundling: Bundling,
 
+  // For two busy groups that couldn't be merged, a step that has to run between them. That stays so
+  // until it's merged with one of them.
+  obstacles: Map<(Leader, Leader), Leader> = Map(),
+
   // These describe the latest attempt to merge.
   overlap: Overlap = Overlap {},
   stretch: Stretch = Stretch.new(),
@@ -60,6 +64,7 @@ pub fn Groups.peak_bytes(self) -> Int { @order.peak_bytes() }
 pub fn Groups.try_merge(edit self, a: Value, b: Value, budget: Budget) -> Bool {
   var first = @leader_of(a), last = @leader_of(b)
   if first == last or loop_shape(@program, a) != loop_shape(@program, b) { return false }
+  if @is_obstructed(first, last) { return false }
   @order.unbundle(first)
   @order.unbundle(last)
   if @order.groups[first].rank > @order.groups[last].rank { swap(edit first, edit last) }
@@ -69,6 +74,18 @@ pub fn Groups.try_merge(edit self, a: Value, b: Value, budget: Budget) -> Bool {
   } else {
     @merge_across(first, last, merged, budget)
   }
+}
+
+// Two busy groups meet over one array after another, and comparing them takes long each time.
+fn Groups.are_busy(self, a: Leader, b: Leader) -> Bool {
+  @reads.degree(a) + @reads.degree(b) > @bundling.highest_degree
+}
+
+fn Groups.is_obstructed(edit self, a: Leader, b: Leader) -> Bool {
+  if @obstacles.is_empty() { return false }
+  step = @obstacles.get((min(a, b), max(a, b))) else return false
+  obstacle = @order.leader_of(step)
+  obstacle != a and obstacle != b
 }
 
 // Returns the footprint of the two groups as one, or none if `last` needs `first` to have ended.
@@ -134,6 +151,10 @@ fn Groups.merge_across(
   if marking is :divided {
     @stretch.unbundle(edit @order)
     marking = @survey(first, last, merged)
+  }
+
+  if marking is :circular and @are_busy(first, last) {
+    @obstacles[(min(first, last), max(first, last))] = @stretch.obstacle(@order, @reads)
   }
 
   // The merged group runs as late as it can or as early, whichever takes less memory.

@@ -128,16 +128,23 @@ test "any merges have the same outcome as in the plain version" (seed: u32) {
   var rng = random.new(seed)
   program = samples.program(edit rng, Shape { rows: 3, columns: 4 }, rng.below(200))
   steps = steps_of(program)
-  bundling = Bundling { shortest_stretch: rng.below(12), fewest_parts: rng.between(1, 5) }
+  bundling = Bundling {
+    shortest_stretch: rng.below(12),
+    fewest_parts: rng.between(1, 5),
+    highest_degree: rng.below(20),
+  }
+
   var groups = Groups(program, steps, bundling), plain = plain_groups.Groups(program, steps)
-  var at = 0, ceiling = plain.peak_bytes(), allowance = 0
+  var tried = List<(Int, Int)>(), at = 0, ceiling = plain.peak_bytes(), allowance = 0
   for _ in 0..rng.below(400) {
     if rng.chance(0.05) {
       (ceiling, allowance) = (ceiling + rng.below(50), rng.below(ceiling))
     }
 
     if rng.chance(0.5) { at = rng.below(steps.size) }
-    other = if rng.chance(0.5) { rng.below(steps.size) } else { max(0, at - rng.below(6)) }
+    var other = if rng.chance(0.5) { rng.below(steps.size) } else { max(0, at - rng.below(6)) }
+    if rng.chance(0.3) and rng.choice(tried) is some(again) { (at, other) = again }
+    tried.push((at, other))
     expect groups.try_merge(steps[at], steps[other], Budget { ceiling, allowance })
       == plain.try_merge(steps[at], steps[other], plain_groups.Budget { ceiling, allowance })
   }

@@ -107,6 +107,18 @@ pub fn Stretch.mark(edit self, edit order: Order, reads: Reads) -> Marking {
   if @divides_a_bundle(edit order) { :divided } else { :ordered }
 }
 
+// In a circular stretch, returns a group that depends on the first, and that the last reads from.
+pub fn Stretch.obstacle(self, order: Order, reads: Reads) -> Leader {
+  var obstacle = no_group
+  reads.each(@items[@items.size - 1].leader, inward, id => {
+    source = reads.all[id].source()
+    at = @position_of(order, source)
+    if at > 0 and @items[at].follows { obstacle = source }
+  })
+
+  obstacle
+}
+
 // A mark holds for all of a bundle if its ancestor or descendant has that mark too.
 fn Stretch.divides_a_bundle(self, edit order: Order) -> Bool {
   if not @has_bundles { return false }
