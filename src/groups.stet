@@ -9,6 +9,9 @@ import ./reads { Leader, Overlap, Reads }
 import ./schedule { Schedule, loop_shape }
 import ./stretch { Bundling, Estimate, Marking, Stretch }
 
+// How many steps ahead of a merge their groups are fetched into the cache.
+const lookahead = 128
+
 // A merge may not raise the peak above `ceiling`, nor noticeably above both `allowance` and what
 // the groups that it disturbs need already.
 pub data Budget { ceiling: Int, allowance: Int }
@@ -22,6 +25,8 @@ fn Budget.limit(self, present_peak: Int, image_bytes: Int) -> Int {
 
 pub type Groups {
   program: read Program,
+  shapes: List<(u32, u32)>,  // The one that each step passes over.
+  fetched_to: Int = 0,
   reads: Reads,
   order: Order,
   bundling: Bundling,
@@ -43,6 +48,10 @@ pub fn Groups.new(program: Program, steps: [Value], bundling: Bundling = Bundlin
   order = Order(program, steps, reads)
   Groups {
     program,
+    shapes: List.filled_by(program.instructions.size, at => {
+      shape = loop_shape(program, Value(at))
+      (u32(shape.rows), u32(shape.columns))
+    }),
     reads,
     order,
     bundling,
@@ -60,10 +69,21 @@ pub fn Groups.has_one_reader(self, step: Value) -> Bool {
 
 pub fn Groups.peak_bytes(self) -> Int { @order.peak_bytes() }
 
+// Says that merges are working forward through the program, and have reached this step. Most of an
+// attempt's time would otherwise go on waiting for memory, one link of a list after another.
+pub fn Groups.look_ahead(edit self, step: Value) {
+  end = min(Int(step) + lookahead, @shapes.size)
+  start = if Int(step) <= @fetched_to <= end + lookahead { @fetched_to } else { Int(step) }
+  if start >= end { return }
+  for at in start..end { @order.groups.prefetch(at) }
+  @reads.prefetch(start, end)
+  @fetched_to = end
+}
+
 // Puts the groups of two steps in one loop if that's allowed, and says whether anything changed.
 pub fn Groups.try_merge(edit self, a: Value, b: Value, budget: Budget) -> Bool {
   var first = @leader_of(a), last = @leader_of(b)
-  if first == last or loop_shape(@program, a) != loop_shape(@program, b) { return false }
+  if first == last or @shapes[Int(a)] != @shapes[Int(b)] { return false }
   if @is_obstructed(first, last) { return false }
   @order.unbundle(first)
   @order.unbundle(last)
@@ -97,7 +117,7 @@ fn Groups.joint(edit self, first: Leader, last: Leader) -> Footprint? {
   joint.replaceable += earlier.replaceable
   for id in @overlap.between {
     read = @reads.all[id]
-    if not read.is_same_pixel or @program.is_total(read.value) { return none }
+    if not read.is_same_pixel or @reads.readers[read.value].is_total { return none }
     if @has_one_reader(read.value) {
       joint.free(-1, joint.image_bytes, is_same_pixel: true)
       joint.stored_bytes -= joint.image_bytes
@@ -176,10 +196,10 @@ fn Groups.survey(edit self, first: Leader, last: Leader, merged: Footprint) -> M
   @stretch.gather(edit @order, @reads, first, last)
   marking = @stretch.mark(edit @order, @reads)
   if marking is not :ordered { return marking }
-  @late.update(@stretch, @program, @order, @reads, merged)
+  @late.update(@stretch, @order, @reads, merged)
   if @late.is_divided { return :divided }
   if not @stretch.has_choice() { return :ordered }
-  @early.update(@stretch, @program, @order, @reads, merged)
+  @early.update(@stretch, @order, @reads, merged)
   if @early.is_divided { :divided } else { :ordered }
 }
 

@@ -43,6 +43,7 @@ fn share_passes(edit groups: Groups, users: [u32], budget: Budget) {
   for user in users {
     step = Value(user)
     if recent.last() is some(other) and groups.are_together(other, step) { continue }
+    if not recent.is_empty() { groups.look_ahead(step) }
     for other in reverse recent { _ = groups.try_merge(other, step, budget) }
     recent.retain(other => not groups.are_together(other, step))
     if recent.size == lookback { _ = recent.remove(0) }

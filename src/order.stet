@@ -89,7 +89,7 @@ pub fn Order.new(program: Program, steps: [Value], reads: Reads) -> Order {
     reads.each(Leader(step), inward, id => {
       read = reads.all[id]
       if reads.readers[read.value].last == id {
-        footprint.free(1, program.shape(read.value).bytes(), read.is_same_pixel)
+        footprint.free(1, reads.readers[read.value].bytes, read.is_same_pixel)
       }
     })
 

@@ -43,19 +43,28 @@ pub fn Read.far_end(self, direction: Direction) -> Leader { @owner[1 - direction
 
 // How other groups use a step's result.
 pub data Readers {
+  bytes: Int = 0,
+  is_total: Bool = false,
   is_output: Bool = false,
   count: u32 = 0,  // Of groups, and not of steps.
   first: ReadId = no_read,
   last: ReadId = no_read,  // The read after which it's freed. An output has none.
+
+  // These repeat that read's, to save fetching it.
+  last_reader: Leader = 0,
+  is_last_same_pixel: Bool = false,
 }
 
-type Lists { first: [ReadId; 2] = [no_read; 2], size: [u32; 2] = [0; 2], is_indexed: Bool = false }
+const no_index = u32.max_value()
+
+type Lists { first: [ReadId; 2] = [no_read; 2], size: [u32; 2] = [0; 2], index: u32 = no_index }
 
 pub type Reads {
   pub readonly all: List<Read>,
   pub readonly readers: SideTable<Value, Readers>,
   lists: List<Lists>,
-  index: Map<(Leader, Value), ReadId> = Map(),
+  made_before: List<ReadId> = [],          // How many reads the steps before each one made.
+  indexes: List<Map<Value, ReadId>> = [],  // The inward reads of each group that has many.
 }
 
 // Starts with a group for each of the steps, which have to be in the program's order.
@@ -69,6 +78,9 @@ pub fn Reads.new(program: Program, steps: [Value]) -> Reads {
   reads.all.reserve(2 * steps.size)
   for output in program.outputs { reads.readers[output].is_output = true }
   for step in steps {
+    reads.made_before.grow_to(Int(step) + 1, ReadId(reads.all.size))
+    edit readers = reads.readers[step]
+    (readers.bytes, readers.is_total) = (program.shape(step).bytes(), program.is_total(step))
     program.instructions[step].each_operand(value => {
       if program.is_step(value) {
         reads.add(step, value, reads_same_pixel(program, step, value))
@@ -76,6 +88,7 @@ pub fn Reads.new(program: Program, steps: [Value]) -> Reads {
     })
   }
 
+  reads.made_before.grow_to(program.instructions.size + 1, ReadId(reads.all.size))
   reads
 }
 
@@ -88,7 +101,7 @@ fn Reads.add(edit self, step: Value, value: Value, is_same_pixel: Bool) {
 
   edit readers = @readers[value]
   (readers.first, readers.count) = (id, readers.count + 1)
-  if not readers.is_output { readers.last = id }
+  if not readers.is_output { @make_last(id) }
 }
 
 pub fn Reads.count(self, group: Leader, direction: Direction) -> Int {
@@ -105,6 +118,17 @@ pub inline fn Reads.each(self, group: Leader, direction: Direction, visit: fn(Re
   }
 }
 
+// The same as `each` for inward reads, but quicker if there are many, since each needn't wait for
+// the one before it to arrive from memory.
+pub inline fn Reads.each_inward(self, group: Leader, visit: fn(Value, ReadId)) {
+  index = @lists[group].index
+  if index == no_index {
+    @each(group, inward, id => visit(@all[id].value, id))
+  } else {
+    for value, id in @indexes[index] { visit(value, id) }
+  }
+}
+
 pub inline fn Reads.each_of_value(self, value: Value, visit: fn(ReadId)) {
   var id = @readers[value].first
   while id != no_read {
@@ -115,14 +139,20 @@ pub inline fn Reads.each_of_value(self, value: Value, visit: fn(ReadId)) {
 
 // Returns a group's read of a result, or `no_read`.
 pub fn Reads.find(self, group: Leader, value: Value) -> ReadId {
-  if @lists[group].is_indexed { return @index.get((group, value)) else no_read }
+  index = @lists[group].index
+  if index != no_index { return @indexes[index].get(value) else no_read }
   var id = @lists[group].first[inward]
   while id != no_read and @all[id].value != value { id = @all[id].next[inward] }
   id
 }
 
 // Makes this the read after which its value is freed.
-pub fn Reads.make_last(edit self, id: ReadId) { @readers[@all[id].value].last = id }
+pub fn Reads.make_last(edit self, id: ReadId) {
+  read = @all[id]
+  edit readers = @readers[read.value]
+  (readers.last, readers.last_reader, readers.is_last_same_pixel) =
+    (id, read.reader(), read.is_same_pixel)
+}
 
 // The reads that two groups would no longer need if they were one.
 pub data Overlap {
@@ -158,15 +188,17 @@ pub fn Reads.find_overlap(self, earlier: Leader, later: Leader, edit overlap: Ov
 pub fn Reads.unite(edit self, earlier: Leader, later: Leader, overlap: Overlap) -> Leader {
   keeps_earlier = @degree(earlier) >= @degree(later)
   (leader, other) = if keeps_earlier { (earlier, later) } else { (later, earlier) }
+  if @lists[other].index != no_index { @indexes[@lists[other].index] = Map() }
+  index = @lists[leader].index
   for id in overlap.between {
-    if @lists[later].is_indexed { _ = @index.swap_remove((later, @all[id].value)) }
+    if index != no_index { _ = @indexes[index].swap_remove(@all[id].value) }
     @remove(id)
   }
 
   for (a, b) in overlap.common {
     (kept, spare) = if keeps_earlier { (a, b) } else { (b, a) }
     if not @all[spare].is_same_pixel { @all[kept].is_same_pixel = false }
-    if @readers[@all[spare].value].last == spare { @make_last(kept) }
+    if @readers[@all[b].value].last == b { @make_last(kept) }
     @remove(spare)
   }
 
@@ -175,25 +207,36 @@ pub fn Reads.unite(edit self, earlier: Leader, later: Leader, overlap: Overlap) 
     while id != no_read {
       next = @all[id].next[direction]
       @attach(id, direction, leader)
-      if direction == inward and @lists[leader].is_indexed { @index[(leader, @all[id].value)] = id }
+      if direction == inward {
+        value = @all[id].value
+        if @readers[value].last == id { @make_last(id) }
+        if index != no_index { @indexes[index][value] = id }
+      }
+
       id = next
     }
   }
 
-  if not @lists[leader].is_indexed and @count(leader, inward) > longest_search {
-    @add_index(leader)
-  }
+  if index == no_index and @count(leader, inward) > longest_search { @add_index(leader) }
 
   leader
 }
 
 fn Reads.add_index(edit self, group: Leader) {
-  @lists[group].is_indexed = true
-  var id = @lists[group].first[inward]
-  while id != no_read {
-    @index[(group, @all[id].value)] = id
-    id = @all[id].next[inward]
+  var index = Map<Value, ReadId>()
+  @each(group, inward, id => { index[@all[id].value] = id })
+  @lists[group].index = u32(@indexes.size)
+  @indexes.push(index)
+}
+
+// Starts to fetch what's known of these steps into the cache.
+pub fn Reads.prefetch(self, start: Int, end: Int) {
+  for step in start..end by 2 {
+    @lists.prefetch(step)
+    @readers.items.prefetch(step)
   }
+
+  for id in @made_before[start]..@made_before[end] { @all.prefetch(id) }
 }
 
 inline fn Reads.attach(edit self, id: ReadId, direction: Direction, group: Leader) {

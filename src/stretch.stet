@@ -1,6 +1,6 @@
 // The part of the order from one group to another, and how it could run if those two were merged.
 
-import ./bytecode { Program }
+import ./bytecode { Program, Value }
 import ./order { Footprint, Order, no_bundle, no_group }
 import ./reads { Direction, Leader, ReadId, Reads, inward, no_read, outward }
 
@@ -231,14 +231,7 @@ pub fn Estimate.new(program: Program, timing: Timing) -> Estimate {
 }
 
 // `merged` is the footprint that the two groups would have if nothing were between them.
-pub fn Estimate.update(
-  edit self,
-  stretch: Stretch,
-  program: Program,
-  order: Order,
-  reads: Reads,
-  merged: Footprint,
-) {
+pub fn Estimate.update(edit self, stretch: Stretch, order: Order, reads: Reads, merged: Footprint) {
   (items, timing) = (stretch.items[..], @timing)
   end = items.size - 1
   @last_reads.clear()
@@ -256,9 +249,9 @@ pub fn Estimate.update(
   // found from either side, and looking from the first takes about twice as long.
   if not before.has_hidden_reads
       and (behind.has_hidden_reads or 2 * before.read_count < behind.read_count) {
-    @search_before(stretch, program, order, reads)
+    @search_before(stretch, order, reads)
   } else if not behind.has_hidden_reads {
-    @search_after(stretch, program, order, reads)
+    @search_after(stretch, order, reads)
   } else {
     @is_divided = true
   }
@@ -298,17 +291,10 @@ inline fn Stretch.each_backward(self, timing: Timing, visit: fn(Int)) {
   }
 }
 
-fn Estimate.search_before(
-  edit self,
-  stretch: Stretch,
-  program: Program,
-  order: Order,
-  reads: Reads,
-) {
+fn Estimate.search_before(edit self, stretch: Stretch, order: Order, reads: Reads) {
   for from, item in stretch.items {
     if item.is_bundle() or not item.goes_before(@timing) { continue }
-    reads.each(item.leader, inward, id => {
-      value = reads.all[id].value
+    reads.each_inward(item.leader, (value, id) => {
       if reads.readers[value].last != id { return }
       var to = -1, heir = no_read
       reads.each_of_value(value, other => {
@@ -316,30 +302,24 @@ fn Estimate.search_before(
         if at > to and not stretch.items[at].goes_before(@timing) { (to, heir) = (at, other) }
       })
 
-      if heir != no_read { @hand_over(stretch, program, reads, heir, from, to) }
+      if heir != no_read { @hand_over(stretch, reads, value, heir, from, to) }
     })
   }
 }
 
-fn Estimate.search_after(
-  edit self,
-  stretch: Stretch,
-  program: Program,
-  order: Order,
-  reads: Reads,
-) {
+fn Estimate.search_after(edit self, stretch: Stretch, order: Order, reads: Reads) {
   stamp = stretch.first_visit + 1
   for to, item in reverse stretch.items {
     if item.is_bundle() or item.goes_before(@timing) { continue }
-    reads.each(item.leader, inward, id => {
-      value = reads.all[id].value
+    reads.each_inward(item.leader, (value, id) => {
       last = reads.readers[value].last
       if last == id or last == no_read { return }
-      from = stretch.position_of(order, reads.all[last].reader())
+      from = stretch.position_of(order, reads.readers[value].last_reader)
       if from >= 0
           and stretch.items[from].goes_before(@timing)
-          and replace(edit @seen_in[Int(value)], stamp) != stamp {
-        @hand_over(stretch, program, reads, id, from, to)
+          and (reads.readers[value].count == 2
+            or replace(edit @seen_in[Int(value)], stamp) != stamp) {
+        @hand_over(stretch, reads, value, id, from, to)
       }
     })
   }
@@ -349,8 +329,8 @@ fn Estimate.search_after(
 inline fn Estimate.hand_over(
   edit self,
   stretch: Stretch,
-  program: Program,
   reads: Reads,
+  value: Value,
   heir: ReadId,
   from: Int,
   to: Int,
@@ -362,14 +342,13 @@ inline fn Estimate.hand_over(
     return
   }
 
-  value = reads.all[heir].value
-  var was_same_pixel = reads.all[reads.readers[value].last].is_same_pixel
+  var was_same_pixel = reads.readers[value].is_last_same_pixel
   if from == end and was_same_pixel {
     other = reads.find(stretch.items[0].leader, value)
     was_same_pixel = other == no_read or reads.all[other].is_same_pixel
   }
 
-  bytes = program.shape(value).bytes()
+  bytes = reads.readers[value].bytes
   @footprints[from].free(-1, bytes, was_same_pixel)
   @footprints[if to == 0 { end } else { to }].free(1, bytes, reads.all[heir].is_same_pixel)
   @last_reads.push(heir)
