@@ -6,6 +6,7 @@
 import ./bytecode { Program, Value }
 import ./order { Footprint, Order }
 import ./reads { Leader, Overlap, Reads }
+import ./refusals { Peaks, Ranks, Refusals }
 import ./schedule { Schedule, loop_shape }
 import ./stretch { Bundling, Estimate, Marking, Stretch }
 
@@ -16,12 +17,17 @@ const lookahead = 128
 // the groups that it disturbs need already.
 pub data Budget { ceiling: Int, allowance: Int }
 
-fn Budget.limit(self, present_peak: Int, image_bytes: Int) -> Int {
-  peak = max(@allowance, present_peak)
+fn Budget.allows(self, peaks: Peaks, image_bytes: Int) -> Bool {
+  peak = max(@allowance, peaks.present)
 
   // Holding a few totals for longer is worth it, but holding another image isn't.
-  peak + min(@ceiling - peak, image_bytes / 2)
+  peaks.merged <= peak + min(@ceiling - peak, image_bytes / 2)
 }
+
+pub type Outcome =
+  | merged
+  | refused
+  | must_follow  // The second step's loop has to follow the first's, whatever else is merged.
 
 pub type Groups {
   program: read Program,
@@ -30,10 +36,7 @@ pub type Groups {
   reads: Reads,
   order: Order,
   bundling: Bundling,
-
-  // For two busy groups that couldn't be merged, a step that has to run between them. That stays so
-  // until it's merged with one of them.
-  obstacles: Map<(Leader, Leader), Leader> = Map(),
+  refusals: Refusals = Refusals(),
 
   // These describe the latest attempt to merge.
   overlap: Overlap = Overlap {},
@@ -80,32 +83,37 @@ pub fn Groups.look_ahead(edit self, step: Value) {
   @fetched_to = end
 }
 
-// Puts the groups of two steps in one loop if that's allowed, and says whether anything changed.
-pub fn Groups.try_merge(edit self, a: Value, b: Value, budget: Budget) -> Bool {
+// Puts the groups of two steps in one loop, if that's allowed and they aren't already.
+pub fn Groups.try_merge(edit self, a: Value, b: Value, budget: Budget) -> Outcome {
   var first = @leader_of(a), last = @leader_of(b)
-  if first == last or @shapes[Int(a)] != @shapes[Int(b)] { return false }
-  if @is_obstructed(first, last) { return false }
+  if first == last or @shapes[Int(a)] != @shapes[Int(b)] { return :refused }
+  are_neighbors = @order.groups[first].next == last or @order.groups[last].next == first
+  if not are_neighbors and @is_still_refused(first, last, budget) { return :refused }
+
   @order.unbundle(first)
   @order.unbundle(last)
-  if @order.groups[first].rank > @order.groups[last].rank { swap(edit first, edit last) }
-  merged = @joint(first, last) else return false
-  if @order.groups[first].next == last {
-    @merge_neighbors(first, last, merged, budget)
-  } else {
-    @merge_across(first, last, merged, budget)
+  is_reversed = @order.groups[first].rank > @order.groups[last].rank
+  if is_reversed { swap(edit first, edit last) }
+  ranks = Ranks { first: @order.groups[first].rank, last: @order.groups[last].rank }
+  outcome: Outcome = match @joint(first, last) {
+    none => :must_follow
+    some(merged) if are_neighbors => @merge_neighbors(first, last, merged, budget)
+    some(merged) => @merge_across(first, last, ranks, merged, budget)
   }
+
+  if outcome is :merged { @refusals.note_change(ranks) }
+  if outcome is :must_follow and is_reversed { :refused } else { outcome }
 }
 
-// Two busy groups meet over one array after another, and comparing them takes long each time.
-fn Groups.are_busy(self, a: Leader, b: Leader) -> Bool {
-  @reads.degree(a) + @reads.degree(b) > @bundling.highest_degree
-}
-
-fn Groups.is_obstructed(edit self, a: Leader, b: Leader) -> Bool {
-  if @obstacles.is_empty() { return false }
-  step = @obstacles.get((min(a, b), max(a, b))) else return false
-  obstacle = @order.leader_of(step)
-  obstacle != a and obstacle != b
+fn Groups.is_still_refused(edit self, a: Leader, b: Leader, budget: Budget) -> Bool {
+  match @refusals.get(a, b) {
+    none => false
+    some(:over_budget(peaks)) => not budget.allows(peaks, @order.groups[a].footprint.image_bytes)
+    some(:obstacle(step)) => {
+      obstacle = @order.leader_of(step)
+      obstacle != a and obstacle != b
+    }
+  }
 }
 
 // Returns the footprint of the two groups as one, or none if `last` needs `first` to have ended.
@@ -117,7 +125,7 @@ fn Groups.joint(edit self, first: Leader, last: Leader) -> Footprint? {
   joint.replaceable += earlier.replaceable
   for id in @overlap.between {
     read = @reads.all[id]
-    if not read.is_same_pixel or @reads.readers[read.value].is_total { return none }
+    if @reads.must_wait(read) { return none }
     if @has_one_reader(read.value) {
       joint.free(-1, joint.image_bytes, is_same_pixel: true)
       joint.stored_bytes -= joint.image_bytes
@@ -144,12 +152,13 @@ fn Groups.merge_neighbors(
   last: Leader,
   merged: Footprint,
   budget: Budget,
-) -> Bool {
-  limit = budget.limit(
-    max(@order.groups[first].during(), @order.groups[last].during()),
-    merged.image_bytes,
-  )
-  if merged.during(@order.groups[last].after) > limit { return false }
+) -> Outcome {
+  peaks = Peaks {
+    present: max(@order.groups[first].during(), @order.groups[last].during()),
+    merged: merged.during(@order.groups[last].after),
+  }
+
+  if not budget.allows(peaks, merged.image_bytes) { return :refused }
 
   (previous, later) = (@order.groups[first].previous, @order.groups[last])
   leader = unite(edit @reads, edit @order, first, last, @overlap)
@@ -157,38 +166,66 @@ fn Groups.merge_neighbors(
   (group.footprint, group.after, group.rank) = (merged, later.after, later.rank)
   @order.join(previous, leader)
   @order.join(leader, later.next)
-  true
+  :merged
 }
 
 fn Groups.merge_across(
   edit self,
   first: Leader,
   last: Leader,
+  ranks: Ranks,
   merged: Footprint,
   budget: Budget,
-) -> Bool {
+) -> Outcome {
   var marking = @survey(first, last, merged)
   if marking is :divided {
     @stretch.unbundle(edit @order)
     marking = @survey(first, last, merged)
   }
 
-  if marking is :circular and @are_busy(first, last) {
-    @obstacles[(min(first, last), max(first, last))] = @stretch.obstacle(@order, @reads)
+  outcome = if marking is :circular {
+    @refuse_cycle(first, last, ranks)
+  } else {
+    @merge_stretch(first, last, ranks, budget)
   }
 
-  // The merged group runs as late as it can or as early, whichever takes less memory.
+  if @stretch.is_long(@bundling) {
+    @stretch.bundle(edit @order, @reads, @bundling)
+    @refusals.note_change(ranks)
+  }
+
+  outcome
+}
+
+fn Groups.refuse_cycle(edit self, first: Leader, last: Leader, ranks: Ranks) -> Outcome {
+  read = @reads.all[@stretch.closing_read(@order, @reads)]
+  if @reads.degree(first) + @reads.degree(last) > @bundling.highest_degree {
+    @refusals.add(first, last, ranks, :obstacle(read.source()))
+  }
+
+  if @reads.must_wait(read) { :must_follow } else { :refused }
+}
+
+// Runs the merged group as late as it can or as early, whichever takes less memory.
+fn Groups.merge_stretch(
+  edit self,
+  first: Leader,
+  last: Leader,
+  ranks: Ranks,
+  budget: Budget,
+) -> Outcome {
   is_early = @stretch.has_choice() and (@early.peak, @early.total) < (@late.peak, @late.total)
   best = if is_early { @early } else { @late }
-  is_allowed = marking is :ordered and best.peak <= budget.limit(@stretch.peak, merged.image_bytes)
-  if is_allowed {
-    best.move_last_reads(edit @reads)
-    leader = unite(edit @reads, edit @order, first, last, @overlap)
-    @stretch.rearrange(edit @order, best, leader)
+  peaks = Peaks { present: @stretch.peak, merged: best.peak }
+  if not budget.allows(peaks, @order.groups[last].footprint.image_bytes) {
+    @refusals.add(first, last, ranks, :over_budget(peaks))
+    return :refused
   }
 
-  @stretch.bundle(edit @order, @reads, @bundling)
-  is_allowed
+  best.move_last_reads(edit @reads)
+  leader = unite(edit @reads, edit @order, first, last, @overlap)
+  @stretch.rearrange(edit @order, best, leader)
+  :merged
 }
 
 // Marks the stretch between two groups, and estimates each timing that it allows.

@@ -145,7 +145,7 @@ test "any merges have the same outcome as in the plain version" (seed: u32) {
     var other = if rng.chance(0.5) { rng.below(steps.size) } else { max(0, at - rng.below(6)) }
     if rng.chance(0.3) and rng.choice(tried) is some(again) { (at, other) = again }
     tried.push((at, other))
-    expect groups.try_merge(steps[at], steps[other], Budget { ceiling, allowance })
+    expect (groups.try_merge(steps[at], steps[other], Budget { ceiling, allowance }) is :merged)
       == plain.try_merge(steps[at], steps[other], plain_groups.Budget { ceiling, allowance })
   }
 

@@ -24,9 +24,11 @@ pub fn merge_steps(program: Program, steps: [Value], ceiling: Int) -> Schedule {
   // the rest of the program may as well use that much.
   users = users_by_array(program, steps)
   arrays = shared_arrays(program, users)
-  for array in arrays { share_passes(edit groups, users.successors(array), frugal) }
+  unsettled = arrays.filter(array => not share_passes(edit groups, users.successors(array), frugal))
   generous = Budget { ceiling, allowance: groups.peak_bytes() }
-  for array in arrays { share_passes(edit groups, users.successors(array), generous) }
+  for array in unsettled {
+    _ = share_passes(edit groups, users.successors(array), generous)
+  }
 
   groups.into_schedule(steps)
 }
@@ -37,18 +39,28 @@ fn absorb_temporaries(program: Program, edit groups: Groups, step: Value, budget
   })
 }
 
-// Tries to merge each of an array's users with those that came shortly before it.
-fn share_passes(edit groups: Groups, users: [u32], budget: Budget) {
-  var recent = List<Value>()
+// Tries to merge each of an array's users with those that came shortly before it. Returns true if
+// each of their loops now has to follow the one before, so that no two of them can ever be merged.
+fn share_passes(edit groups: Groups, users: [u32], budget: Budget) -> Bool {
+  var recent = List<Value>(), is_chain = true
   for user in users {
     step = Value(user)
-    if recent.last() is some(other) and groups.are_together(other, step) { continue }
-    if not recent.is_empty() { groups.look_ahead(step) }
-    for other in reverse recent { _ = groups.try_merge(other, step, budget) }
+    if recent.last() is some(latest) {
+      if groups.are_together(latest, step) { continue }
+      groups.look_ahead(step)
+    }
+
+    for other in reverse recent {
+      if groups.try_merge(other, step, budget) is :refused { is_chain = false }
+      if is_chain { break }
+    }
+
     recent.retain(other => not groups.are_together(other, step))
     if recent.size == lookback { _ = recent.remove(0) }
     recent.push(step)
   }
+
+  is_chain
 }
 
 // Links each array to the steps that pass over all of it, in order, starting with its own.

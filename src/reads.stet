@@ -146,6 +146,11 @@ pub fn Reads.find(self, group: Leader, value: Value) -> ReadId {
   id
 }
 
+// Whether a read needs the loop that computes its value to have ended.
+pub fn Reads.must_wait(self, read: Read) -> Bool {
+  not read.is_same_pixel or @readers[read.value].is_total
+}
+
 // Makes this the read after which its value is freed.
 pub fn Reads.make_last(edit self, id: ReadId) {
   read = @all[id]

@@ -107,16 +107,18 @@ pub fn Stretch.mark(edit self, edit order: Order, reads: Reads) -> Marking {
   if @divides_a_bundle(edit order) { :divided } else { :ordered }
 }
 
-// In a circular stretch, returns a group that depends on the first, and that the last reads from.
-pub fn Stretch.obstacle(self, order: Order, reads: Reads) -> Leader {
-  var obstacle = no_group
+// In a circular stretch, returns the last group's read of one that depends on the first. It prefers
+// one that has to wait, since no merge can undo that.
+pub fn Stretch.closing_read(self, order: Order, reads: Reads) -> ReadId {
+  var closing = no_read
   reads.each(@items[@items.size - 1].leader, inward, id => {
-    source = reads.all[id].source()
-    at = @position_of(order, source)
-    if at > 0 and @items[at].follows { obstacle = source }
+    at = @position_of(order, reads.all[id].source())
+    if at > 0 and @items[at].follows and (closing == no_read or reads.must_wait(reads.all[id])) {
+      closing = id
+    }
   })
 
-  obstacle
+  closing
 }
 
 // A mark holds for all of a bundle if its ancestor or descendant has that mark too.
@@ -189,10 +191,13 @@ pub fn Stretch.unbundle(self, edit order: Order) {
   for item in @items { order.unbundle(item.leader) }
 }
 
+pub fn Stretch.is_long(self, bundling: Bundling) -> Bool {
+  @group_count >= bundling.shortest_stretch
+}
+
 // Bundles each run of items that are marked alike, since the next stretch is likely to pass over
 // much the same groups. Such a run is still together if the stretch has been rearranged.
 pub fn Stretch.bundle(self, edit order: Order, reads: Reads, bundling: Bundling) {
-  if @group_count < bundling.shortest_stretch { return }
   (first, last) = (@items[0].leader, @items[@items.size - 1].leader)
   runs = @items[1..@items.size - 1].chunks_by(item => {
     is_busy = not item.is_bundle() and reads.degree(item.leader) > bundling.highest_degree
