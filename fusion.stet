@@ -43,9 +43,7 @@ pub type Place = loop_code.Place
 // Merges the program's steps into shared loops, and reuses dead buffers. The plan's traffic and
 // peak are never higher than the program's.
 pub fn fuse(program: Program) -> Plan {
-  separate = schedule.one_loop_per_step(program)
-  before = cost.measure(program, separate, buffers.without_reuse(program, separate))
-  merged = merging.merge_steps(program, separate.loops.map(steps => steps[0]), before.peak_bytes)
+  (merged, before) = merging.merge_steps(program)
   plans.assemble(program, merged, buffers.with_reuse(program, merged), before)
 }
 

@@ -30,7 +30,7 @@ pub type Outcome =
   | must_follow  // The second step's loop has to follow the first's, whatever else is merged.
 
 pub type Groups {
-  program: read Program,
+  steps: List<Value>,
   shapes: List<(u32, u32)>,  // The one that each step passes over.
   fetched_to: Int = 0,
   reads: Reads,
@@ -50,7 +50,7 @@ pub fn Groups.new(program: Program, steps: [Value], bundling: Bundling = Bundlin
   reads = Reads(program, steps)
   order = Order(program, steps, reads)
   Groups {
-    program,
+    steps,
     shapes: List.filled_by(program.instructions.size, at => {
       shape = loop_shape(program, Value(at))
       (u32(shape.rows), u32(shape.columns))
@@ -70,7 +70,11 @@ pub fn Groups.has_one_reader(self, step: Value) -> Bool {
   @reads.readers[step].count == 1 and not @reads.readers[step].is_output
 }
 
-pub fn Groups.peak_bytes(self) -> Int { @order.peak_bytes() }
+pub fn Groups.peak_bytes(edit self) -> Int {
+  var peak = 0
+  @order.each(@steps, group => { peak = max(peak, group.during()) })
+  peak
+}
 
 // Says that merges are working forward through the program, and have reached this step. Most of an
 // attempt's time would otherwise go on waiting for memory, one link of a list after another.
@@ -254,14 +258,17 @@ fn unite(
 
 fn Groups.leader_of(edit self, step: Value) -> Leader { @order.leader_of(Leader(step)) }
 
-pub fn Groups.into_schedule(take self, steps: [Value]) -> Schedule {
-  var loop_of = List.filled(@order.groups.size, u32(0)), count = 0
-  @order.each(leader => {
-    loop_of[leader] = u32(count)
-    count += 1
-  })
+pub fn Groups.into_schedule(take self, program: Program) -> Schedule {
+  // Ranks have gaps, so a group's loop is the number of groups of lower rank.
+  var loop_at = List.filled(@steps.size, u32(0)), count = u32(0)
+  @order.each(@steps, group => { loop_at[group.rank] = 1 })
+  for edit index in loop_at { count += replace(edit index, count) }
 
   var loops = List.filled(count, List<Value>())
-  for step in steps { loops[loop_of[@leader_of(step)]].push(step) }
-  Schedule(@program, loops)
+  for step in @steps {
+    leader = @order.leader_of(Leader(step))
+    loops[loop_at[@order.groups[leader].rank]].push(step)
+  }
+
+  Schedule(program, loops)
 }

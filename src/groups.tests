@@ -7,10 +7,6 @@ import ./schedule
 
 const unlimited = Budget { ceiling: Int.max_value(), allowance: Int.max_value() }
 
-fn steps_of(program: Program) -> List<Value> {
-  schedule.one_loop_per_step(program).loops.map(steps => steps[0])
-}
-
 // Makes an output of whatever isn't read, tries to merge each pair in turn, and returns the loops.
 fn loops_after(
   take program: Program,
@@ -26,10 +22,10 @@ fn loops_after(
     if not used.has(Value(at)) { program.output(Value(at)) }
   }
 
-  steps = steps_of(program)
+  steps = schedule.needed_steps(program)
   var groups = Groups(program, steps)
   for (a, b) in pairs { _ = groups.try_merge(a, b, budget) }
-  groups.into_schedule(steps).loops
+  groups.into_schedule(program).loops
 }
 
 test "a step joins the one that computes its operand, in either direction" {
@@ -112,14 +108,14 @@ test "a merge that would hold another image is made only if the budget allows fo
 test "after any merges, the estimated peak is the one that the buffers get" (seed: u32) {
   var rng = random.new(seed)
   program = samples.program(edit rng, Shape { rows: 3, columns: 4 }, 60)
-  steps = steps_of(program)
+  steps = schedule.needed_steps(program)
   var groups = Groups(program, steps)
   for _ in 0..rng.below(200) {
     _ = groups.try_merge(steps[rng.below(steps.size)], steps[rng.below(steps.size)], unlimited)
   }
 
   estimated = groups.peak_bytes()
-  merged = groups.into_schedule(steps)
+  merged = groups.into_schedule(program)
   placement = buffers.with_reuse(program, merged)
   expect buffers.peak_bytes(placement.buffers, merged.loops.size) == estimated
 }
@@ -127,7 +123,7 @@ test "after any merges, the estimated peak is the one that the buffers get" (see
 test "any merges have the same outcome as in the plain version" (seed: u32) {
   var rng = random.new(seed)
   program = samples.program(edit rng, Shape { rows: 3, columns: 4 }, rng.below(200))
-  steps = steps_of(program)
+  steps = schedule.needed_steps(program)
   bundling = Bundling {
     shortest_stretch: rng.below(12),
     fewest_parts: rng.between(1, 5),
@@ -150,5 +146,5 @@ test "any merges have the same outcome as in the plain version" (seed: u32) {
   }
 
   expect groups.peak_bytes() == plain.peak_bytes()
-  expect groups.into_schedule(steps).loops == plain.into_schedule(steps).loops
+  expect groups.into_schedule(program).loops == plain.into_schedule(steps).loops
 }

@@ -1,7 +1,7 @@
 // Turns each group of steps into the code that runs for one pixel.
 
 import ./buffers { Placement }
-import ./bytecode { Binary, Program, Shape, Span, Tap, Total, Unary, Value, Window }
+import ./bytecode { Binary, Program, Shape, Span, Tap, Total, Unary, Value, Window, scalar }
 import ./schedule { Schedule, loop_shape }
 
 // Holds one pixel. Each loop numbers its own from 0.
@@ -29,17 +29,28 @@ pub data Loop { shape: Shape, steps: List<Value>, register_count: Size, body: Li
 pub fn write_loops(program: Program, schedule: Schedule, placement: Placement) -> List<Loop> {
   claim result.size == schedule.loops.size
 
-  var writer = Writer {
-    program,
-    placement,
-    slots: SideTable<Value, Slot>.filled(program.instructions, Slot {}),
-  }
+  blank = Loop { shape: scalar, steps: [], register_count: 0, body: [] }
+  var loops = List.filled(schedule.loops.size, blank)
+  loops.parallel_chunks(max(fewest_loops_per_batch, loops.size / batches), (first, edit batch) => {
+    var writer = Writer {
+      program,
+      placement,
+      slots: SideTable<Value, Slot>.filled(program.instructions, Slot {}),
+    }
 
-  schedule.loops.map(steps => writer.write_loop(steps))
+    for at, edit code in batch { code = writer.write_loop(schedule.loops[first + at]) }
+  })
+
+  loops
 }
 
-// A value's part in the loop that's being written. Between loops, every Slot is blank.
-type Slot { register: Register? = none, uses_left: Size = 0 }
+// Each batch of loops is written on one core, and needs slots of its own.
+const batches = 8
+const fewest_loops_per_batch = 1_000
+
+// A value's part in the loop that's being written. Between loops, every Slot is blank. A blank one
+// is all zeros, so the slots that a batch doesn't use take no memory.
+type Slot { register: u32 = 0, has_register: Bool = false, uses_left: u32 = 0 }
 
 type Writer {
   program: read Program,
@@ -69,12 +80,15 @@ fn Writer.write_loop(edit self, steps: [Value]) -> Loop {
     @release(step)
   }
 
+  // The copy has no room to spare, and the next loop can use the original's.
+  body = copy @body
+  @body.clear()
   @free_registers.clear()
   Loop {
     shape: loop_shape(@program, steps[0]),
     steps: copy steps,
     register_count: replace(edit @register_count, 0),
-    body: replace(edit @body, []),
+    body,
   }
 }
 
@@ -109,7 +123,11 @@ fn Writer.write_step(edit self, step: Value) {
 
 // Loads the value, unless it's already in a register.
 fn Writer.register_of(edit self, value: Value) -> Register {
-  @slots[value].register else @set(value, :load(@array(value)))
+  if @slots[value].has_register {
+    @slots[value].register
+  } else {
+    @set(value, :load(@array(value)))
+  }
 }
 
 fn Writer.set(edit self, value: Value, take expression: Expression) -> Register {
@@ -118,7 +136,7 @@ fn Writer.set(edit self, value: Value, take expression: Expression) -> Register 
     @register_count - 1
   }
 
-  @slots[value].register = register
+  (@slots[value].register, @slots[value].has_register) = (u32(register), true)
   @body.push(:set(register, expression))
   register
 }
@@ -127,7 +145,8 @@ fn Writer.release(edit self, value: Value) {
   edit slot = @slots[value]
   slot.uses_left -= 1
   if slot.uses_left == 0 {
-    @free_registers.push(slot.register.take() else panic("a value that's used has a register"))
+    if not replace(edit slot.has_register, false) { panic("a value that's used has a register") }
+    @free_registers.push(slot.register)
   }
 }
 

@@ -2,7 +2,10 @@
 // can rule out another, and the kinds that save most are tried first.
 
 import graph { Graph }
+import parallel
+import ./buffers
 import ./bytecode { Program, Value }
+import ./cost { Cost }
 import ./groups { Budget, Groups }
 import ./schedule { Schedule, loop_shape }
 
@@ -10,9 +13,21 @@ import ./schedule { Schedule, loop_shape }
 // cubic time for a flat field that thousands of exposures read.
 const lookback = 4
 
-// Merges the steps, which are in the program's order, into loops that need at most `ceiling` bytes.
-pub fn merge_steps(program: Program, steps: [Value], ceiling: Int) -> Schedule {
-  var groups = Groups(program, steps)
+// Starting threads takes about as long as planning this many steps.
+const fewest_steps_for_threads = 2_000
+
+// Returns the merged loops, and the cost of the program as it's written. They need no more memory
+// than that.
+pub fn merge_steps(program: Program) -> (Schedule, Cost) {
+  steps = schedule.needed_steps(program)
+  var (groups, survey) = if steps.size < fewest_steps_for_threads {
+    (Groups(program, steps), Survey(program, steps))
+  } else {
+    parallel.both_complete(() => Groups(program, steps), () => Survey(program, steps))
+  }
+
+  Survey { before, users, arrays } = survey
+  ceiling = before.peak_bytes
   frugal = Budget { ceiling, allowance: 0 }
 
   // A merge that does away with a temporary saves a write, a read and a buffer. The second pass
@@ -22,15 +37,23 @@ pub fn merge_steps(program: Program, steps: [Value], ceiling: Int) -> Schedule {
 
   // Any other merge over a shared array saves a read. Once the peak is as low as those make it,
   // the rest of the program may as well use that much.
-  users = users_by_array(program, steps)
-  arrays = shared_arrays(program, users)
   unsettled = arrays.filter(array => not share_passes(edit groups, users.successors(array), frugal))
   generous = Budget { ceiling, allowance: groups.peak_bytes() }
   for array in unsettled {
     _ = share_passes(edit groups, users.successors(array), generous)
   }
 
-  groups.into_schedule(steps)
+  (groups.into_schedule(program), before)
+}
+
+// What merging needs to know of the program as it's written.
+type Survey { before: Cost, users: Graph, arrays: List<Size> }
+
+fn Survey.new(program: Program, steps: [Value]) -> Survey {
+  separate = schedule.one_loop_per_step(program)
+  before = cost.measure(program, separate, buffers.without_reuse(program, separate))
+  users = users_by_array(program, steps)
+  Survey { before, arrays: shared_arrays(program, users), users }
 }
 
 fn absorb_temporaries(program: Program, edit groups: Groups, step: Value, budget: Budget) {

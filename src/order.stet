@@ -65,7 +65,6 @@ pub fn Group.during(self) -> Int { @footprint.during(@after) }
 
 pub data Order {
   groups: List<Group>,
-  head: Leader = no_group,
   bundles: List<Bundle> = [],
   unused_bundles: List<u32> = [],
   merged_into: List<Leader>,  // A union-find forest, whose roots are the leaders.
@@ -103,28 +102,19 @@ pub fn Order.new(program: Program, steps: [Value], reads: Reads) -> Order {
 }
 
 pub fn Order.join(edit self, left: Leader, right: Leader) {
-  if left == no_group { @head = right } else { @groups[left].next = right }
+  if left != no_group { @groups[left].next = right }
   if right != no_group { @groups[right].previous = left }
 }
 
-// Visits the groups in order.
-pub inline fn Order.each(self, visit: fn(Leader)) {
-  var leader = @head
-  while leader != no_group {
-    visit(leader)
-    leader = @groups[leader].next
+// Visits every group. Following the links would keep them in order, but wait for memory at each.
+pub inline fn Order.each(edit self, steps: [Value], visit: fn(Group)) {
+  for step in steps {
+    leader = Leader(step)
+    if @merged_into[leader] == leader {
+      @unbundle(leader)
+      visit(@groups[leader])
+    }
   }
-}
-
-pub fn Order.peak_bytes(self) -> Int {
-  var held = 0, peak = 0
-  @each(leader => {
-    footprint = @groups[leader].footprint
-    held += footprint.stored_bytes - footprint.freed_bytes
-    peak = max(peak, footprint.during(held))
-  })
-
-  peak
 }
 
 pub fn Order.leader_of(edit self, step: Leader) -> Leader {

@@ -17,19 +17,24 @@ pub fn Schedule.new(program: Program, take loops: List<List<Value>>) -> Schedule
   Schedule { loops, loop_of }
 }
 
-// Gives each step that an output needs a loop of its own.
-pub fn one_loop_per_step(program: Program) -> Schedule {
-  var is_needed = output_table(program), loops = List<List<Value>>()
+// Returns the steps that an output needs, in the program's order.
+pub fn needed_steps(program: Program) -> List<Value> {
+  var is_needed = output_table(program), steps = List<Value>()
   for at, instruction in reverse program.instructions {
     value = Value(at)
     if is_needed[value] and program.is_step(value) {
-      loops.push([value])
+      steps.push(value)
       instruction.each_operand(operand => { is_needed[operand] = true })
     }
   }
 
-  loops.reverse()
-  Schedule(program, loops)
+  steps.reverse()
+  steps
+}
+
+// Gives each of those a loop of its own.
+pub fn one_loop_per_step(program: Program) -> Schedule {
+  Schedule(program, needed_steps(program).map(step => List.filled(1, step)))
 }
 
 pub fn output_table(program: Program) -> SideTable<Value, Bool> {
