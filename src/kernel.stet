@@ -31,6 +31,7 @@ pub type Operation =
   | filter(u32)
   | reload(u32)  // From a target, before it's replaced.
   | unary(Unary)
+  | square
   | with_slot(Operator, Slot)
   | with_number(Operator, F32)
   | select(Slot, Slot)  // The accumulator is the mask.
@@ -41,6 +42,7 @@ pub type Operation =
   | store(u32)
   | total(u32)
   | estimate(u32)  // Adds to a sum of the whole image, in any order.
+  | count(u32)     // The same, for a mask.
 
 // The loop's pixel (y, x) is the place's pixel `first + y * row_step + x * column_step`.
 pub data Source {
@@ -159,7 +161,7 @@ fn each_register(statement: Statement, visit: fn(Size)) {
 // Has its sums added up in order, which takes running all of it as one band.
 pub fn Kernel.in_order(take self) -> Kernel {
   for edit operation in @operations {
-    if operation is :estimate(tally) { operation = :total(tally) }
+    if operation is :estimate(tally) | :count(tally) { operation = :total(tally) }
   }
 
   self
@@ -222,7 +224,11 @@ fn Compiler.translate(edit self, at: Size) {
     :total(buffer, total, span, _) => {
       @bring(node.operands[0])
       tally = @add_tally(buffer, total)
-      @emit(if total is :sum and span is :whole_image { :estimate(tally) } else { :total(tally) })
+      is_mask = @body[node.operands[0]] is :set(_, :binary(:less | :equal, _, _))
+      @emit(match (total, span) {
+        (:sum, :whole_image) => if is_mask { :count(tally) } else { :estimate(tally) }
+        else => :total(tally)
+      })
     }
   }
 }
@@ -246,6 +252,11 @@ fn Compiler.operation_for(edit self, expression: Expression, operands: [Int; 3])
     :unary(operator, _) => {
       @consume(a)
       :unary(operator)
+    }
+    :binary(:multiply, _, _) if a == b => {
+      @bring(a)
+      @consume(a)
+      :square
     }
     :binary(binary, _, _) => {
       is_swapped = @held != a and (@held == b or @nodes[a].number is not none)

@@ -102,6 +102,7 @@ simd fn run_strips<n>(
         :unary(:negate) => update(edit held, (a, _) => -a)
         :unary(:abs) => update(edit held, (a, _) => a.abs())
         :unary(:sqrt) => update(edit held, (a, _) => a.sqrt())
+        :square => update(edit held, (a, _) => a * a)
         :with_slot(operator, slot) => {
           other = slots[slot * width..][..width]
           combine(operator, edit held, at => other[at])
@@ -126,7 +127,8 @@ simd fn run_strips<n>(
             load(spare, edit held)
           }
         })
-        :estimate(index) => if is_full {
+        :count(index) if is_full => count_lanes(held, edit totals[index])
+        :estimate(index) | :count(index) => if is_full {
           add_lanes(held, edit totals[index])
         } else {
           store(held, edit spare)
@@ -209,6 +211,17 @@ inline fn add_lanes<n>(held: Vectors<n>, edit total: Running) {
 
   for lane in 0..lanes { total.sums[lane] += sums[lane] }
   for lane in 0..lanes { total.magnitudes[lane] += F64(magnitudes[lane]) }
+}
+
+// A strip's 1s add up exactly, even in an F32.
+inline fn count_lanes<n>(held: Vectors<n>, edit total: Running) {
+  var counts = [F32(0); lanes]
+  for vector in 0..n {
+    for lane in 0..lanes { counts[lane] += held[vector][lane] }
+  }
+
+  for lane in 0..lanes { total.sums[lane] += F64(counts[lane]) }
+  for lane in 0..lanes { total.magnitudes[lane] += F64(counts[lane]) }
 }
 
 fn add_few(pixels: [F32], edit total: Running) {
