@@ -38,6 +38,8 @@ pub type Operation =
   | select_or_number(Slot, F32)
 
   // The rest leave the accumulator as it is.
+  | fetch_source(u32)  // Asks the processor for pixels that a later strip will need.
+  | fetch_target(u32)
   | save(Slot)
   | store(u32)
   | total(u32)
@@ -71,6 +73,7 @@ pub data Tally { total: Total, buffer: Size, target: u32? }
 pub data Kernel {
   shape: Shape,
   slot_count: Size = 0,
+  fetch_count: Size = 0,
   operations: List<Operation> = [],
   sources: List<Source> = [],
   targets: List<Target> = [],
@@ -112,6 +115,7 @@ pub fn compile(
 
   compiler.move_stores_up()
   for at in 0..code.body.size { compiler.translate(at) }
+  compiler.kernel.add_fetches()
   compiler.kernel
 }
 
@@ -156,6 +160,29 @@ fn each_register(statement: Statement, visit: fn(Size)) {
     :set(_, :binary(_, a, b)) => for register in [a, b] { visit(register) }
     :set(_, :select(mask, a, b)) => for register in [mask, a, b] { visit(register) }
   }
+}
+
+// Has the kernel fetch its arrays ahead of time. The fetches are spread among the other operations,
+// so that memory is kept busy while those compute.
+pub fn Kernel.add_fetches(edit self) {
+  fetches = @operations.filter_map(operation => match operation {
+    :load(source) | :window(source) if @sources[source].column_step > 0 =>
+      some(Operation.fetch_source(source))
+    :store(target) => some(Operation.fetch_target(target))
+    else => none
+  })
+
+  var operations = List<Operation>(), placed = 0
+  for at, operation in @operations {
+    if placed * @operations.size <= at * fetches.size and placed < fetches.size {
+      operations.push(fetches[placed])
+      placed += 1
+    }
+
+    operations.push(operation)
+  }
+
+  (@operations, @fetch_count) = (operations, fetches.size)
 }
 
 // Has its sums added up in order, which takes running all of it as one band.

@@ -11,7 +11,7 @@ const lanes = 16
 const long_strip = 16
 
 // How many pixels ahead of a strip its arrays are fetched into the cache.
-const lookahead = 1024
+const lookahead = 2048
 
 type Vectors<n> = [[F32; lanes]; n]
 
@@ -61,6 +61,7 @@ simd fn run_strips<n>(
   var held: Vectors<n> = [[F32(0); lanes]; n]
   var row: Size = band.start / shape.columns, column: Size = band.start % shape.columns
   first_row = row
+  ahead = (lookahead / max(kernel.fetch_count, 1)).round_up(width)
   for start in band.start..end by width {
     strip = Strip { start, size: min(width, end - start), row, column }
     (is_full, offset) = (strip.size == width, start - band.start)
@@ -69,7 +70,7 @@ simd fn run_strips<n>(
         :number(number) => update(edit held, (_, _) => number)
         :recall(slot) => load(slots[slot * width..], edit held)
         :load(index) => if is_full {
-          stream(sources[index], start, edit held)
+          load(sources[index][start..], edit held)
         } else {
           copy_start(sources[index][start..], strip.size, edit spare)
           load(spare, edit held)
@@ -83,7 +84,7 @@ simd fn run_strips<n>(
             number = sources[index][source.index_of(row, column)]
             update(edit held, (_, _) => number)
           } else {
-            stream(sources[index], source.index_of(row, column), edit held)
+            load(sources[index][source.index_of(row, column)..], edit held)
           }
         }
         :filter(index) => {
@@ -92,7 +93,7 @@ simd fn run_strips<n>(
         }
         :reload(index) => with_target(index, (edit target) => {
           if is_full {
-            stream(target, offset, edit held)
+            load(target[offset..], edit held)
           } else {
             copy_start(target[offset..], strip.size, edit spare)
             load(spare, edit held)
@@ -116,10 +117,13 @@ simd fn run_strips<n>(
           chosen = slots[a * width..][..width]
           update(edit held, (mask, at) => select(mask, chosen[at], number))
         }
+        :fetch_source(index) =>
+          fetch_ahead<n>(sources[index], kernel.sources[index].index_of(row, column) + ahead)
+        :fetch_target(index) =>
+          with_target(index, (edit target) => fetch_ahead<n>(target, offset + ahead))
         :save(slot) => store(held, edit slots[slot * width..])
         :store(index) => with_target(index, (edit target) => {
           if is_full {
-            fetch_ahead<n>(target, offset)
             store(held, edit target[offset..])
           } else {
             store(held, edit spare)
@@ -187,12 +191,7 @@ inline fn load<n>(pixels: [F32], edit held: Vectors<n>) {
 }
 
 inline fn fetch_ahead<n>(pixels: [F32], start: Int) {
-  for vector in 0..n { pixels.prefetch(start + lookahead + vector * lanes) }
-}
-
-inline fn stream<n>(pixels: [F32], start: Int, edit held: Vectors<n>) {
-  fetch_ahead<n>(pixels, start)
-  load(pixels[start..], edit held)
+  for vector in 0..n { pixels.prefetch(start + vector * lanes) }
 }
 
 inline fn store<n>(held: Vectors<n>, edit pixels: [F32]) {

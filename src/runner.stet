@@ -24,7 +24,7 @@ pub BadInputs is Shown {
 }
 
 // A loop is cut into bands of about `band_size` pixels. That never changes a result.
-pub fn run(plan: Plan, inputs: [List<F32>], band_size: Size = 1 << 16) -> List<List<F32>>
+pub fn run(plan: Plan, inputs: [List<F32>], band_size: Size = 1 << 14) -> List<List<F32>>
     fails BadInputs {
   if inputs.size != plan.inputs.size { fail :wrong_count(plan.inputs.size, inputs.size) }
   for index, shape in plan.inputs {
