@@ -49,18 +49,12 @@ fn time_stacking() {
     plan = fusion.fuse(stacking.program(job, 4096, 16))
     outputs = fusion.run(plan, inputs)
     Log.line("{job.name}: ran 16 exposures in {milliseconds_since(start)} ms")
-    Console.print("{plan.after}, pixels {outputs.map(output => checksum(output))}")
+    Console.print("{plan.after}, pixels {outputs.map(output => stacking.checksum(output))}")
   }
 }
 
 fn milliseconds_since(start: MonotonicTime) -> F64 {
   F64((Clock.monotonic() - start).micros() / 100) / 10.0
-}
-
-fn checksum(pixels: [F32]) -> u32 {
-  var hash: u32 = 0
-  for pixel in pixels { hash = hash *% 31 +% pixel.bits() }
-  hash
 }
 
 fn main() -> u8 {

@@ -107,3 +107,9 @@ pub fn inputs(side: Extent, exposures: Size) -> List<List<F32>> {
 
   frames
 }
+
+pub fn checksum(pixels: [F32]) -> u32 {
+  var hash: u32 = 0
+  for pixel in pixels { hash = hash *% 31 +% pixel.bits() }
+  hash
+}
