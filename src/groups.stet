@@ -182,6 +182,7 @@ fn Groups.merge_across(
   budget: Budget,
 ) -> Outcome {
   var marking = @survey(first, last, merged)
+  if marking is :divided { marking = @survey(first, last, merged) }
   if marking is :divided {
     @stretch.unbundle(edit @order)
     marking = @survey(first, last, merged)

@@ -127,6 +127,7 @@ test "any merges have the same outcome as in the plain version" (seed: u32) {
   bundling = Bundling {
     shortest_stretch: rng.below(12),
     fewest_parts: rng.between(1, 5),
+    full_size: rng.between(2, 30),
     highest_degree: rng.below(20),
   }
 

@@ -8,6 +8,7 @@ import ./reads { Direction, Leader, ReadId, Reads, inward, no_read, outward }
 pub data Bundling {
   shortest_stretch: Size = 256,
   fewest_parts: Size = 12,
+  full_size: Size = 512,  // A bundle stops growing at this size, so that it's cheap to break up.
   highest_degree: Size = 16,
 }
 
@@ -86,7 +87,8 @@ fn Stretch.position_of(self, order: Order, leader: Leader) -> Int {
 pub type Marking =
   | ordered
   | circular  // A group both follows and precedes, so the merged loop would wait for itself.
-  | divided   // Just some of a bundle may follow or precede, so it has to be broken up.
+  // It can't tell without looking inside a bundle, so the stretch has to be gathered again.
+  | divided
 
 // Marks the items that follow and precede.
 pub fn Stretch.mark(edit self, edit order: Order, reads: Reads) -> Marking {
@@ -97,14 +99,14 @@ pub fn Stretch.mark(edit self, edit order: Order, reads: Reads) -> Marking {
     if @items[source].follows { @items[reader].follows = true }
   }
 
-  if @divides_a_bundle(edit order) { return :divided }
+  if @break_divided_bundles(edit order) { return :divided }
   if @items[end].follows { return :circular }
   @items[end].precedes = true
   for (source, reader) in reverse @edges {
     if @items[reader].precedes { @items[source].precedes = true }
   }
 
-  if @divides_a_bundle(edit order) { :divided } else { :ordered }
+  if @break_divided_bundles(edit order) { :divided } else { :ordered }
 }
 
 // In a circular stretch, returns the last group's read of one that depends on the first. It prefers
@@ -121,16 +123,20 @@ pub fn Stretch.closing_read(self, order: Order, reads: Reads) -> ReadId {
   closing
 }
 
-// A mark holds for all of a bundle if its ancestor or descendant has that mark too.
-fn Stretch.divides_a_bundle(self, edit order: Order) -> Bool {
+// A mark holds for all of a bundle if its ancestor or descendant has that mark too. This breaks up
+// the others, and says whether there were any.
+fn Stretch.break_divided_bundles(self, edit order: Order) -> Bool {
   if not @has_bundles { return false }
-  @items.any(item => {
+  divided = @items.filter(item => {
     if not item.is_bundle() { return false }
     (ancestor, descendant) =
       (order.bundles[item.bundle].ancestor, order.bundles[item.bundle].descendant)
     (item.follows and @item_with(edit order, ancestor)?.follows != true)
       or (item.precedes and @item_with(edit order, descendant)?.precedes != true)
   })
+
+  for item in divided { order.unbundle(item.leader) }
+  not divided.is_empty()
 }
 
 fn Stretch.item_with(self, edit order: Order, step: Leader) -> Item? {
@@ -199,18 +205,31 @@ pub fn Stretch.is_long(self, bundling: Bundling) -> Bool {
 // much the same groups. Such a run is still together if the stretch has been rearranged.
 pub fn Stretch.bundle(self, edit order: Order, reads: Reads, bundling: Bundling) {
   (first, last) = (@items[0].leader, @items[@items.size - 1].leader)
-  runs = @items[1..@items.size - 1].chunks_by(item => {
-    is_busy = not item.is_bundle() and reads.degree(item.leader) > bundling.highest_degree
-    (item.follows, item.precedes, is_busy)
-  })
+  var parts = List<Leader>(), size = 0
+  for at in 1..@items.size - 1 {
+    (item, next) = (@items[at], @items[at + 1])
+    item_size = order.size_of(item.leader)
+    stands_alone = if item.is_bundle() {
+      item_size >= bundling.full_size
+    } else {
+      reads.degree(item.leader) > bundling.highest_degree
+    }
 
-  for run in runs {
-    item = run[0]
-    is_busy = not item.is_bundle() and reads.degree(item.leader) > bundling.highest_degree
-    if run.size < bundling.fewest_parts or is_busy { continue }
-    ancestor = if item.follows { first } else { no_group }
-    descendant = if item.precedes { last } else { no_group }
-    order.bundle(reads, run.map(part => part.leader), ancestor, descendant)
+    if not stands_alone {
+      parts.push(item.leader)
+      size += item_size
+    }
+
+    goes_on =
+      at + 2 < @items.size and (item.follows, item.precedes) == (next.follows, next.precedes)
+    if goes_on and not stands_alone and size < bundling.full_size { continue }
+    if parts.size >= bundling.fewest_parts {
+      ancestor = if item.follows { first } else { no_group }
+      order.bundle(reads, parts, ancestor, descendant: if item.precedes { last } else { no_group })
+    }
+
+    parts.clear()
+    size = 0
   }
 }
 
