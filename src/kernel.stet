@@ -80,6 +80,9 @@ pub data Kernel {
   tallies: List<Tally> = [],
 }
 
+// A loop with fewer would be over before anything that it fetched arrived.
+const fewest_pixels_to_fetch = 512
+
 // Returns a kernel for those of the loop's stores and totals that are wanted, and what they need.
 // `number_in` reads an array that has one pixel.
 pub fn compile(
@@ -115,7 +118,7 @@ pub fn compile(
 
   compiler.move_stores_up()
   for at in 0..code.body.size { compiler.translate(at) }
-  compiler.kernel.add_fetches()
+  if code.shape.pixels() >= fewest_pixels_to_fetch { compiler.kernel.add_fetches() }
   compiler.kernel
 }
 
@@ -164,9 +167,9 @@ fn each_register(statement: Statement, visit: fn(Size)) {
 
 // Has the kernel fetch its arrays ahead of time. The fetches are spread among the other operations,
 // so that memory is kept busy while those compute.
-pub fn Kernel.add_fetches(edit self) {
+fn Kernel.add_fetches(edit self) {
   fetches = @operations.filter_map(operation => match operation {
-    :load(source) | :window(source) if @sources[source].column_step > 0 =>
+    :load(source) | :window(source) | :filter(source) if @sources[source].column_step > 0 =>
       some(Operation.fetch_source(source))
     :store(target) => some(Operation.fetch_target(target))
     else => none

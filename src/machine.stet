@@ -88,8 +88,19 @@ simd fn run_strips<n>(
           }
         }
         :filter(index) => {
-          filter(kernel.sources[index], sources[index], shape, strip, edit spare)
-          load(spare, edit held)
+          (source, pixels) = (kernel.sources[index], sources[index])
+          if column + width <= shape.columns
+              and source.taps.all(tap => 0 <= column + tap.right <= shape.columns - width) {
+            update(edit held, (_, _) => 0.0)
+            for tap in source.taps {
+              start_of_row = (row + tap.down).clamp(0, shape.rows - 1) * shape.columns
+              neighbors = pixels[start_of_row + column + tap.right..][..width]
+              update(edit held, (sum, at) => sum + tap.weight * neighbors[at])
+            }
+          } else {
+            filter(source, pixels, shape, strip, edit spare)
+            load(spare, edit held)
+          }
         }
         :reload(index) => with_target(index, (edit target) => {
           if is_full {
