@@ -1,6 +1,5 @@
 // Runs a kernel a strip of pixels at a time. The accumulator holds one strip, in vector registers.
 
-import hint
 import ./bytecode { Shape, Total }
 import ./kernel { Kernel, Operator, Source }
 import ./sums { Part }
@@ -278,7 +277,6 @@ inline fn Strip.each_row(self, shape: Shape, visit: fn(Strip)) {
 }
 
 fn gather(source: Source, pixels: [F32], shape: Shape, strip: Strip, edit out: [F32]) {
-  hint.no_inline()
   strip.each_row(shape, part => {
     first = source.index_of(part.row, part.column)
     edit to = out[part.start..][..part.size]
@@ -291,7 +289,6 @@ fn gather(source: Source, pixels: [F32], shape: Shape, strip: Strip, edit out: [
 }
 
 fn filter(source: Source, pixels: [F32], shape: Shape, strip: Strip, edit out: [F32]) {
-  hint.no_inline()
   out.fill(0.0)
   strip.each_row(shape, part => {
     for tap in source.taps {
@@ -323,7 +320,6 @@ fn total_rows(
   edit so_far: F64,
   edit out: [F32],
 ) {
-  hint.no_inline()
   strip.each_row(shape, part => {
     so_far = accumulate(total, so_far, pixels[part.start..][..part.size])
     if part.column + part.size == shape.columns {
