@@ -21,7 +21,9 @@
 - Registers, running totals and constants count toward neither the peak nor the traffic.
 - A loop's traffic counts each array that it reads once, however many steps or taps read it. A crop counts just its window.
 - Each output has a buffer of its own. One that's an input, a constant or already an output is copied.
-- A sum is added up as an F64, a row at a time, and rounded to F32 at the end.
+- A sum is exactly what adding each pixel in turn to an F64, a row at a time, rounds to as an F32.
+- `run` uses all cores, and its results don't depend on how many there are.
+- `run` holds just the plan's buffers, but may pass over a loop's pixels more than once: to check a sum, or if the loop writes more than four buffers. The reported traffic doesn't count that.
 - `min` and `max` give NaN if any pixel is NaN, and count -0 as less than 0.
 - Beyond an image's edge, a filter reads the nearest pixel inside.
 - An array has 1 to 2^30 rows and columns. An instruction is refused if the program's bytes would no longer fit in an Int.

@@ -85,7 +85,7 @@ a total that it uses, or with a result that it filters, crops or repeats.
 
 To generate code from a plan, walk `plan.loops` ([src/loop_code.stet](src/loop_code.stet)), with
 `plan.allocations()` before each loop and `plan.releases()` after it. `fusion.run` interprets a plan
-in that way, and `fusion.unfused` gives the plan with one loop for each step.
+in that way, on all cores, and `fusion.unfused` gives the plan with one loop for each step.
 
 ## What you can rely on
 
@@ -103,13 +103,29 @@ instead of returning a plan that breaks one of these:
 - Those checks never fail.
 - The loop code, allocations and releases follow the order and buffers that were checked.
 - Fused and unfused plans give the same pixels, bit for bit, as a plain model of the bytecode.
+- `run` gives those pixels however a loop is shared among cores. That includes sums, which it adds
+  up in any order when a bound on the rounding shows that the order can't matter.
+- Merging makes exactly the same choices as its plain version, which is kept in tests/.
 - The traffic figures and the peak before fusing are right.
 - How much gets fused. Merging is greedy, so a plan isn't always the best one possible.
 
 ## Speed
 
-Measured with [bench/main.stet](bench/main.stet):
-- Planning takes 1 to 1.5 seconds for a million steps. It's quadratic when many arrays are each read
-  far apart: up to 35 ms for 1,000 such exposures, and 6 seconds for 10,000.
-- Calibrating eight 4096x4096 exposures takes 0.7 seconds fused, and 1.7 unfused. The memory that
-  was measured, apart from the inputs, is within 1 MB of the reported peaks of 201 and 336 MB.
+Measured on four cores with AVX-512, by [bench/main.stet](bench/main.stet). Its two stacking jobs
+calibrate 4096x4096 exposures. One subtracts a clipped sky level from each and adds them up, and the
+other averages each pixel without its outliers.
+
+| | Clipped sky | Clipped stack |
+|-|-|-|
+| Build and fuse for 3,000 exposures | 110 ms | 65 ms |
+| Build, fuse and run for 16 | 290 ms | 85 ms |
+
+- Running is mostly limited by memory. It can take up to twice as long when the system is slow to
+  supply new pages, and takes about four times as long on one core.
+- Apart from the inputs, the memory that was measured is within 15 MB of the reported peak.
+- Planning takes under a second for a million steps. It's still quadratic when many arrays are each
+  read far apart, but takes only 0.2 seconds for 10,000 such exposures.
+- About one sum in a hundred is too close to call, as are most that cancel to nearly 0. Each is added
+  up again on one core, which takes about 10 ms for an image of that size.
+
+[bench/unusual.stet](bench/unusual.stet) times tiny programs and odd shapes.

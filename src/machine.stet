@@ -9,7 +9,7 @@ const lanes = 16
 // A strip of this many vectors takes half of the registers that AVX-512 has.
 const long_strip = 16
 
-// How many pixels ahead of a strip its arrays are fetched into the cache.
+// About how many pixels are on their way into the cache, shared among a kernel's arrays.
 const lookahead = 2048
 
 type Vectors<n> = [[F32; lanes]; n]
@@ -128,9 +128,9 @@ simd fn run_strips<n>(
           update(edit held, (mask, at) => select(mask, chosen[at], number))
         }
         :fetch_source(index) =>
-          fetch_ahead<n>(sources[index], kernel.sources[index].index_of(row, column) + ahead)
+          fetch<n>(sources[index], kernel.sources[index].index_of(row, column) + ahead)
         :fetch_target(index) =>
-          with_target(index, (edit target) => fetch_ahead<n>(target, offset + ahead))
+          with_target(index, (edit target) => fetch<n>(target, offset + ahead))
         :save(slot) => store(held, edit slots[slot * width..])
         :store(index) => with_target(index, (edit target) => {
           if is_full {
@@ -200,7 +200,7 @@ inline fn load<n>(pixels: [F32], edit held: Vectors<n>) {
   update(edit held, (_, at) => strip[at])
 }
 
-inline fn fetch_ahead<n>(pixels: [F32], start: Int) {
+inline fn fetch<n>(pixels: [F32], start: Int) {
   for vector in 0..n { pixels.prefetch(start + vector * lanes) }
 }
 
