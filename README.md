@@ -122,7 +122,7 @@ other averages each pixel without its outliers.
 
 - Running is mostly limited by memory. It can take up to twice as long when the system is slow to
   supply new pages, and takes about four times as long on one core.
-- Apart from the inputs, the memory that was measured is within 15 MB of the reported peak.
+- Apart from the inputs, the memory that was measured is within 20 MB of the reported peak.
 - Planning takes under a second for a million steps. It's still quadratic when many arrays are each
   read far apart, but takes only 0.2 seconds for 10,000 such exposures.
 - About one sum in a hundred is too close to call, as are most that cancel to nearly 0. Each is added
