@@ -6,17 +6,19 @@ fn in_order(pixels: [F32]) -> F32 {
   F32(sum)
 }
 
+fn part_of(pixels: [F32]) -> Part {
+  var part = Part { count: pixels.size, sum: 0.0, magnitude: 0.0 }
+  for pixel in pixels {
+    part.sum += F64(pixel)
+    part.magnitude += F64(pixel.abs())
+  }
+
+  part
+}
+
 // Adds up each part backward.
 fn settled(pixels: [F32], part_size: Size) -> F32? {
-  settle(pixels.chunks(part_size).map(chunk => {
-    var part = Part { count: chunk.size, sum: 0.0, magnitude: 0.0 }
-    for pixel in reverse chunk {
-      part.sum += F64(pixel)
-      part.magnitude += F64(pixel.abs())
-    }
-
-    part
-  }))
+  settle(pixels.chunks(part_size).map(chunk => part_of(chunk.reversed())))
 }
 
 test "an ordinary sum is settled" {
@@ -47,4 +49,35 @@ test "a sum that's settled is the one in order, even near a tie" (seed: u32) {
     if rng.chance(0.5) { rng.shuffle(edit pixels) }
     if settled(pixels, rng.between(1, 20)) is some(sum) { expect sum == in_order(pixels) }
   }
+}
+
+// The gap between F64s just above 2^24, where F32s are 2 apart.
+const gap = F32(1).ldexp(-28)
+
+// Moves a sum across the tie at 2^24 + 1, or its negative, a gap at a time. Random errors mostly
+// cancel, so only faint pixels that all round the same way can show that the bound is wide enough.
+fn cross_tie(sign: F32, faint: [F32], parts_after: fn([F32]) -> List<Part>) {
+  var answers = List<F32>()
+  for offset in -4 * faint.size..4 * faint.size {
+    bright = [F32(16777216), 1.0, F32(offset) * gap].map(pixel => sign * pixel)
+    sum = settle(parts_after(bright)) else continue
+    expect sum == in_order(bright + faint)
+    answers.push_unique(sign * sum)
+  }
+
+  expect answers == [16777216.0, 16777218.0]
+}
+
+test "the bound allows for adding in order being off by half a gap at every pixel" {
+  faint = List.filled(100, each(F32(0.499), 0.501, -0.499, -0.501) * gap)
+  cross_tie(each(F32(1), -1.0), faint, bright => [part_of(bright), part_of(faint)])
+}
+
+test "and for a part's own sum being off in the other direction" {
+  // A tie rounds to an even number of gaps. So these add 2 gaps in one order, and 4 in the other.
+  down = List.filled_by(150, at => [F32(1), 1.5, 0.5][at % 3] * gap)
+  up = List.filled_by(150, at => [F32(1), 0.5, 1.5][at % 3] * gap)
+  sign = each(F32(1), -1.0)
+  cross_tie(sign, down, bright => [part_of(bright + up)])
+  cross_tie(sign, up, bright => [part_of(bright + down)])
 }

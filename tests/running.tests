@@ -59,6 +59,23 @@ test "a sum doesn't lose faint pixels after a bright one" {
   expect fusion.run(fusion.unfused(program), [[16777216.0, 1.0, 1.0, 1.0, 1.0]]) == [[16777220.0]]
 }
 
+fn sum_of(pixels: List<F32>) -> F32 {
+  var program = Program()
+  program.output(program.sum(program.input(1, pixels.size)))
+  fusion.run(fusion.fuse(program), [pixels])[0][0]
+}
+
+test "but it loses what adding in order would, wherever two huge pixels cancel" {
+  var pixels = List.filled(1026, F32(0))
+  (at, huge) = (each(2, 255, 512, 1023, 1024), each(F32(1), -1.0).ldexp(60))
+  (pixels[1], pixels[at], pixels[at + 1]) = (1.0, huge, -huge)
+  expect sum_of(pixels) == 0.0
+}
+
+test "a sum may pass beyond the largest F32 on its way" {
+  expect sum_of(List.filled(512, F32(3e38)) + List.filled(512, F32(-3e38)) + [5.0]) == 5.0
+}
+
 test "the least and greatest pixels don't depend on the order of zeros or NaNs" {
   var program = Program()
   image = program.input(4, 2)
