@@ -47,6 +47,30 @@ test "even if its loop replaces the pixels that it adds up" {
   expect is_faithful(program, [delicate_pixels()], each(7, 256, 600))
 }
 
+test "or also writes too many results for one pass" {
+  var program = Program()
+  image = program.emit(:unary(:abs, program.input(2, 300)))
+  level = program.emit(:total(:max, :whole_image, image))
+  other = program.input(2, 300)
+  scaled = program.multiply(program.divide(image, level), other)
+  program.output(scaled)
+  program.output(program.sum(scaled))
+  for _ in 0..5 { program.output(program.add(other, level)) }
+
+  inputs: List<List<F32>> = [delicate_pixels(), List.filled(600, F32(1))]
+  last = fusion.fuse(program).loops[1]
+  expect passes.split(last, _ => 1.0, 9).map(pass => pass.targets.size) == [0, 4, 2]
+  expect is_faithful(program, inputs, 256)
+}
+
+test "or has several such sums" {
+  var program = Program()
+  image = program.input(2, 300)
+  program.output(program.sum(image))
+  program.output(program.sum(program.add(image, image)))
+  expect is_faithful(program, [delicate_pixels()], 256)
+}
+
 test "a loop with many results gives each of them" (seed: u32) {
   var rng = random.new(seed)
   var program = samples.program(edit rng, Shape { rows: 4, columns: 5 }, rng.below(80))

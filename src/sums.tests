@@ -81,3 +81,12 @@ test "and for a part's own sum being off in the other direction" {
   cross_tie(sign, down, bright => [part_of(bright + up)])
   cross_tie(sign, up, bright => [part_of(bright + down)])
 }
+
+test "the bound is as wide for a negative sum as for a positive one" {
+  for offset in 0..400 {
+    sums = [16777216.0, 16777218.0 + F64(offset) * F64(gap)]
+    parts = sums.map(sum => Part { count: 100, sum, magnitude: sum })
+    expect settle(parts.map(part => Part { ..part, sum: -part.sum }))
+      == settle(parts).map(sum => -sum)
+  }
+}

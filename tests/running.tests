@@ -1,4 +1,4 @@
-import fusion { BadInputs, Program, Shape, Total }
+import fusion { BadInputs, Binary, Program, Shape, Total, Window }
 import random
 import ./model
 import ./samples
@@ -25,6 +25,58 @@ test "a plan gives exactly the pixels that the bytecode describes" (seed: u32) {
     expected = model.bits(model.outputs(program, inputs))
     expect model.bits(fusion.run(fusion.unfused(program), inputs)) == expected
     expect model.bits(fusion.run(fusion.fuse(program), inputs)) == expected
+  }
+}
+
+fn is_faithful(program: Program, inputs: [List<F32>]) -> Bool {
+  expected = model.bits(model.outputs(program, inputs))
+  [fusion.unfused(program), fusion.fuse(program)].all(
+    plan => model.bits(fusion.run(plan, inputs)) == expected
+  )
+}
+
+test "so it does for pixels of any size, which cancel, overflow or aren't numbers" (seed: u32) {
+  var rng = random.new(seed)
+  for (rows, columns, length) in [(3, 4, 40), (2, 515, 8)] {
+    program = samples.program(edit rng, Shape { rows, columns }, rng.below(length))
+    expect is_faithful(program, samples.odd_inputs(edit rng, program))
+  }
+}
+
+test "and where a strip of 16 or 256 pixels ends beside the end of a row" {
+  var rng = random.new(1), program = Program()
+  columns = each(16, 32, 256, 512) + each(-1, 0, 1)
+  (image, wider) = (program.input(3, columns), program.input(4, columns + 2))
+  program.output(program.emit(:crop(wider, Window {
+    top: 1,
+    left: 1,
+    shape: program.shape(image),
+  })))
+
+  program.output(program.add(image, program.input(1, columns)))
+  program.output(program.add(image, program.input(3, 1)))
+  for right in -2..=2 { program.output(program.shift(image, 1, i32(right))) }
+  expect is_faithful(program, samples.inputs(edit rng, program))
+}
+
+// A mask's sum is counted in F32s, which would round any other.
+test "and for the sum of each operator's results" {
+  var program = Program()
+  (left, right) = (program.input(1, 1024), program.input(1, 1024))
+  program.output(program.sum(program.emit(:binary(each(Binary.all), left, right))))
+  pixels = List.filled_by(1024, at => if at == 0 { F32(16777216) } else { 1.0 })
+  expect is_faithful(program, [pixels, List.filled(1024, each(F32(0), 1.0, 1e9))])
+}
+
+// Loop code is written in batches of a thousand loops or more.
+test "and for a plan with thousands of loops" {
+  var program = Program()
+  var image = program.input(1, 2)
+  one = program.constant(1.0)
+  for _ in 0..1_500 { image = program.add(program.shift(image, 0, 0), one) }
+  program.output(image)
+  for plan in [fusion.unfused(program), fusion.fuse(program)] {
+    expect plan.loops.size >= 1_500 and fusion.run(plan, [[0.0, 0.5]]) == [[1500.0, 1500.5]]
   }
 }
 
@@ -94,6 +146,8 @@ test "inputs that don't fit the plan are refused" {
   plan = fusion.unfused(program)
   expect fusion.run(plan, []) fails :wrong_count(1, 0)
   expect fusion.run(plan, [[1.0, 2.0, 3.0]]) fails :wrong_size(0, _, 3)
+  expect fusion.run(plan, [[1.0, 2.0], [1.0, 2.0]]) fails :wrong_count(1, 2)
+  expect fusion.run(plan, [[1.0]]) fails :wrong_size(0, _, 1)
   expect fusion.run(plan, [[1.0, 2.0]]) == []
 }
 

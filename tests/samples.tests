@@ -25,6 +25,20 @@ pub fn inputs(edit rng: Rng, program: Program) -> List<List<F32>> {
   program.inputs.map(input => List.filled_by(program.shape(input).pixels(), _ => number(edit rng)))
 }
 
+// In each input, a few pixels or most of them are of one odd size, with either sign.
+pub fn odd_inputs(edit rng: Rng, program: Program) -> List<List<F32>> {
+  sizes: List<F32> = [0.0, 1e-45, 1e-9, 0.1, 1e18, 3e38, F32.infinity(), F32.nan()]
+  var images = inputs(edit rng, program)
+  for edit image in images {
+    size = pick(edit rng, sizes)
+    for count in 0..pick(edit rng, [1, 2, 4, image.size]) {
+      image[rng.below(image.size)] = if count % 2 == 0 { size } else { -size }
+    }
+  }
+
+  images
+}
+
 fn random_instruction(edit rng: Rng, program: Program, image: Shape, reach: Int) -> Instruction {
   count = program.instructions.size
   operands = List.filled_by(3, _ => {
