@@ -1,0 +1,41 @@
+// Compares the peak that a plan reports with the memory that running it really takes.
+
+import fusion { Program, Shape, Window }
+import unix { Process }
+
+const columns = 4096
+
+// For the threads and their strips, which take under 2 MB on four cores. An image takes 32 or more.
+const allowance = 24_000_000
+
+// Each round's images have a size of their own, so their buffers have to be freed and not reused.
+fn shrinking(rows: Size) -> Program {
+  var p = Program()
+  var image = p.add(p.input(rows, 1), p.input(1, columns))
+  for round in 1..=6 {
+    shifted = p.shift(p.subtract(image, p.mean(image)), 1, 1)
+    window = Window { top: 1, left: 0, shape: Shape { rows: rows - round, columns } }
+    image = p.emit(:crop(shifted, window))
+  }
+
+  p.output(image)
+  p
+}
+
+fn process_peak() -> Int {
+  :ok(_, _, bytes) = Process.resource_usage() else panic("a process can read its own usage")
+  bytes
+}
+
+fn main() {
+  at_rest = process_peak()
+
+  // A process's peak never falls, so the second plan needs more than the first.
+  for plan in [fusion.unfused(shrinking(2048)), fusion.fuse(shrinking(4096))] {
+    _ = fusion.run(plan, plan.inputs.map(shape => List.filled(shape.pixels(), F32(1))))
+    (used, reported) = (process_peak() - at_rest, plan.after.peak_bytes)
+    if (used - reported).abs() > allowance {
+      panic("a plan with a peak of {reported} bytes took {used}")
+    }
+  }
+}
