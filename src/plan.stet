@@ -53,18 +53,57 @@ pub fn assemble(program: Program, schedule: Schedule, placement: Placement, befo
 
 // Returns, for each loop, the buffers to allocate before it.
 pub fn Plan.allocations(self) -> List<List<Size>> {
+  claim result.size == @loops.size
+  claim every at in 0..@loops.size {
+    every index: Size {
+      result[at].count_of(index) == Int(@is_allocated_before(index, at))
+    }
+  }
+
   var by_loop = List.filled(@loops.size, List<Size>())
-  for index, buffer in @buffers { by_loop[buffer.first_loop].push(index) }
+  for index, buffer in @buffers {
+    invariant every at in 0..@loops.size {
+      every other: Size {
+        by_loop[at].count_of(other) == Int(other < index and @is_allocated_before(other, at))
+      }
+    }
+
+    by_loop[buffer.first_loop].push(index)
+  }
+
   by_loop
 }
 
 // Returns, for each loop, the buffers to free after it. The outputs aren't among them.
 pub fn Plan.releases(self) -> List<List<Size>> {
+  claim result.size == @loops.size
+  claim every at in 0..@loops.size {
+    every index: Size {
+      result[at].count_of(index) == Int(@is_freed_after(index, at))
+    }
+  }
+
   outputs = Set.of(@outputs.map(output => output.buffer))
   var by_loop = List.filled(@loops.size, List<Size>())
   for index, buffer in @buffers {
+    invariant every at in 0..@loops.size {
+      every other: Size {
+        by_loop[at].count_of(other) == Int(other < index and @is_freed_after(other, at))
+      }
+    }
+
     if not outputs.has(index) { by_loop[buffer.last_loop].push(index) }
   }
 
   by_loop
+}
+
+pub spec fn Plan.is_allocated_before(self, index: Int, at: Int) -> Bool {
+  @buffers.get(index) is some(buffer) and buffer.first_loop == at
+}
+
+pub spec fn Plan.is_freed_after(self, index: Int, at: Int) -> Bool {
+  @buffers.get(index) is some(buffer)
+    and buffer.last_loop == at
+    and every output in @outputs { output.buffer != index }
 }
