@@ -84,6 +84,15 @@ pub fn Instruction.each_operand<E>(self, visit: fn(Value) fails E) fails E {
   }
 }
 
+pub spec fn Instruction.reads(self, operand: Value) -> Bool {
+  match self {
+    :input(_) | :constant(_) => false
+    :unary(_, a) | :total(_, _, a) | :filter(a, _) | :crop(a, _) => operand == a
+    :binary(_, a, b) => operand == a or operand == b
+    :select(a, b, c) => operand == a or operand == b or operand == c
+  }
+}
+
 // Each instruction is checked as it's added, so every Program can be planned.
 pub type Program {
   pub readonly instructions: List<Instruction> = [],
@@ -94,6 +103,25 @@ pub type Program {
 
   // The bytes of every operand and result. No count of bytes in a plan can be larger.
   bytes_touched: Int = 0,
+}
+  claim @shapes.items.size == @instructions.size
+
+  // No instruction depends on itself, or on a later one.
+  claim every at, instruction in @instructions {
+    every operand: Value {
+      if instruction.reads(operand) { Int(operand) < at }
+    }
+  }
+
+  // The inputs are listed in the order that they were declared.
+  claim @inputs.size == input_count(@instructions)
+  claim every index, input in @inputs {
+    @instructions.get(Int(input)) is some(:input(_))
+      and input_count(@instructions[..Int(input)]) == index
+  }
+
+pub spec fn input_count(instructions: [Instruction]) -> Int {
+  instructions.count(instruction => instruction is :input(_))
 }
 
 pub fn Program.new() -> Program { Program {} }
@@ -109,6 +137,12 @@ pub fn Program.is_total(self, value: Value) -> Bool { @instructions[value] is :t
 
 // Adds an instruction, and returns its result. One that's refused leaves the program as it was.
 pub fn Program.emit(edit self, take instruction: Instruction) -> Value fails BadInstruction {
+  claim if fails { identical(self, old self) }
+  claim if succeeds {
+    Int(result) == old @instructions.size
+      and identical(@instructions, old @instructions + [instruction])
+  }
+
   var bytes = i128(@bytes_touched)
   instruction.each_operand(operand => {
     @check_known(operand)
@@ -126,6 +160,8 @@ pub fn Program.emit(edit self, take instruction: Instruction) -> Value fails Bad
 
 // Makes a value the program's next output.
 pub fn Program.output(edit self, value: Value) fails BadInstruction {
+  claim if fails { identical(self, old self) }
+
   @check_known(value)
 
   // Each output gets a buffer of its own, so anything that wouldn't have one is copied.

@@ -86,13 +86,7 @@ spec fn runs_in(schedule: Schedule, step: Value) -> Int {
 spec fn depends(program: Program, schedule: Schedule, step: Value, operand: Value) -> Bool {
   if runs_in(schedule, step) == no_loop { return false }
   if program.instructions.get(Int(operand)) is some(:input(_) | :constant(_)) { return false }
-  instruction = program.instructions.get(Int(step)) else return false
-  match instruction {
-    :input(_) | :constant(_) => false
-    :unary(_, a) | :total(_, _, a) | :filter(a, _) | :crop(a, _) => operand == a
-    :binary(_, a, b) => operand == a or operand == b
-    :select(a, b, c) => operand == a or operand == b or operand == c
-  }
+  program.instructions.get(Int(step)) is some(instruction) and instruction.reads(operand)
 }
 
 spec fn is_a_total(program: Program, value: Value) -> Bool {
