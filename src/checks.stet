@@ -27,6 +27,25 @@ pub spec fn is_ordered(program: Program, schedule: Schedule) -> Bool {
   }
 }
 
+// Whether each loop lists just the steps that run in it, once each, and after those that they use.
+pub spec fn lists_in_order(program: Program, schedule: Schedule) -> Bool {
+  are_in_order = every index, steps in schedule.loops {
+    every at, step in steps {
+      runs_in(schedule, step) == index and every earlier in steps[..at] {
+        earlier != step and not depends(program, schedule, earlier, step)
+      }
+    }
+  }
+
+  are_in_order and every step: Value {
+    runs_in(schedule, step) == no_loop or is_listed(schedule, step)
+  }
+}
+
+spec fn is_listed(schedule: Schedule, step: Value) -> Bool {
+  schedule.loops.get(runs_in(schedule, step)) is some(steps) and steps.has(step)
+}
+
 // Whether each stored result is still in its buffer whenever it's read, and each output at the end.
 // The loop that reads a result may also replace it, unless it reads other pixels of it.
 pub spec fn keeps_contents(program: Program, schedule: Schedule, placement: Placement) -> Bool {
@@ -148,6 +167,36 @@ fn is_ready(program: Program, schedule: Schedule, step: Value) -> Bool {
   })
 
   is_ready
+}
+
+pub fn check_lists(program: Program, schedule: Schedule) -> Bool {
+  claim if result { lists_in_order(program, schedule) }
+
+  var is_seen = SideTable<Value, Bool>.filled(program.instructions, false)
+  for index, steps in schedule.loops {
+    invariant every done in 0..index { is_in_program_order(schedule, done, schedule.loops[done]) }
+    invariant every step: Value {
+      if is_seen.get(step) == true { is_listed(schedule, step) }
+    }
+
+    for at, step in steps {
+      invariant is_in_program_order(schedule, index, steps[..at])
+      invariant every other: Value {
+        if is_seen.get(other) == true { is_listed(schedule, other) }
+      }
+
+      if schedule.loop_of[step] != index or (at > 0 and steps[at - 1] >= step) { return false }
+      is_seen[step] = true
+    }
+  }
+
+  every at, index in schedule.loop_of.items { index == no_loop or is_seen.items[at] }
+}
+
+spec fn is_in_program_order(schedule: Schedule, index: Int, steps: [Value]) -> Bool {
+  every at, step in steps {
+    runs_in(schedule, step) == index and every earlier in 0..at { steps[earlier] < step }
+  }
 }
 
 pub fn check_buffers(program: Program, schedule: Schedule, placement: Placement) -> Bool {

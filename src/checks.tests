@@ -38,6 +38,20 @@ test has_order {
   [[2]]                 => false  // The operand is never computed.
 }
 
+// Takes the loops that the steps are said to run in, and those that list them.
+fn has_lists(said: [List<Int>], listed: [List<Int>]) -> Bool {
+  check_lists(sample(), Schedule { ..schedule_of(said), loops: schedule_of(listed).loops })
+}
+
+test has_lists {
+  [[1, 2], [4]], [[1, 2], [4]]    => true
+  [[1, 2], [4]], [[2, 1], [4]]    => false
+  [[1, 2], [4]], [[1, 1, 2], [4]] => false
+  [[1, 2], [4]], [[1, 2], [1, 4]] => false
+  [[1, 2], [4]], [[1], [2, 4]]    => false
+  [[1, 2], [4]], [[2], [4]]       => false
+}
+
 // Takes the loops, the buffers of v1 to v4, and the bytes, first loop and last loop of each buffer.
 fn keeps(loops: [List<Int>], buffer_of: [Size?], buffers: [(Int, Int, Int)]) -> Bool {
   var placement = Placement {

@@ -28,6 +28,7 @@ pub data Loop { shape: Shape, steps: List<Value>, register_count: Size, body: Li
 
 pub fn write_loops(program: Program, schedule: Schedule, placement: Placement) -> List<Loop> {
   claim result.size == schedule.loops.size
+  claim every index, code in result { code.steps == schedule.loops[index] }
 
   blank = Loop { shape: scalar, steps: [], register_count: 0, body: [] }
   var loops = List.filled(schedule.loops.size, blank)
@@ -62,6 +63,8 @@ type Writer {
 }
 
 fn Writer.write_loop(edit self, steps: [Value]) -> Loop {
+  claim result.steps == steps
+
   for step in steps {
     each_register_operand(@program, step, operand => { @slots[operand].uses_left += 1 })
     if @store_buffer(step) is not none { @slots[step].uses_left += 1 }

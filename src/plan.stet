@@ -27,10 +27,16 @@ pub type Plan {
 // This is the only way to make a Plan. It panics if the pass has proposed one that breaks a rule.
 pub fn assemble(program: Program, schedule: Schedule, placement: Placement, before: Cost) -> Plan {
   claim checks.shapes_match(program, schedule) and checks.is_ordered(program, schedule)
+  claim checks.lists_in_order(program, schedule)
   claim checks.keeps_contents(program, schedule, placement)
+
+  // The plan has the steps and the buffers that were checked.
+  claim result.loops.map(code => code.steps) == schedule.loops
+    and result.buffers == placement.buffers
 
   if not checks.check_shapes(program, schedule) { panic("a loop's steps differ in shape") }
   if not checks.check_order(program, schedule) { panic("a result is read before it's complete") }
+  if not checks.check_lists(program, schedule) { panic("a loop's steps are out of order") }
   if not checks.check_buffers(program, schedule, placement) { panic("a result is lost too soon") }
 
   after = cost.measure(program, schedule, placement)
