@@ -15,6 +15,8 @@ pub fn run(
   sources: [[F32]],
   edit targets: [List<F32>],
 ) -> List<List<Subtotal>> {
+  claim every at in 0..targets.size { targets[at].size == (old targets)[at].size }
+
   count = kernel.shape.pixels().ceil_div(band_size)
   shares = kernel.targets.map(target => target.share_of(band_size, kernel.shape))
   if count == 1 or targets.size > most_parallel_targets {

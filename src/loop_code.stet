@@ -23,6 +23,24 @@ pub type Statement =
   | store(Size, Register)               // Writes this pixel of a buffer.
   | total(Size, Total, Span, Register)  // The buffer is written when the row or the loop ends.
 
+// The array that a statement reads.
+pub fn Statement.source(self) -> Array? {
+  if self is :set(_, :load(array) | :crop(array, _) | :filter(array, _)) { array } else { none }
+}
+
+// The array that a statement writes, in a loop of this shape.
+pub fn Statement.target(self, shape: Shape) -> Array? {
+  match self {
+    :set(_, _) => none
+    :store(buffer, _) => Array { place: :buffer(buffer), shape }
+    :total(buffer, _, :whole_image, _) => Array { place: :buffer(buffer), shape: scalar }
+    :total(buffer, _, :each_row, _) => Array {
+      place: :buffer(buffer),
+      shape: Shape { ..shape, columns: 1 },
+    }
+  }
+}
+
 // The body runs once for each pixel of the shape, a row at a time.
 pub data Loop { shape: Shape, steps: List<Value>, register_count: Size, body: List<Statement> }
 

@@ -1,5 +1,6 @@
 // A finished plan: the loops, their buffers and their cost.
 
+import ./bounds
 import ./buffers { Buffer, Placement }
 import ./bytecode { Program, Shape }
 import ./checks
@@ -24,6 +25,15 @@ pub type Plan {
   claim buffers.is_peak(@buffers, @loops.size, @after.peak_bytes)
   claim @after.peak_bytes <= @before.peak_bytes and @after.traffic_bytes <= @before.traffic_bytes
 
+  // The code only uses a buffer while it's allocated, and each output's lasts to the end.
+  claim bounds.stays_in_buffers(@loops, @buffers)
+  claim every output in @outputs {
+    bounds.can_hold(@buffers, output.buffer, output.shape, @loops.size - 1)
+  }
+  claim every buffer in @buffers {
+    buffer.bytes > 0 and 0 <= buffer.first_loop <= buffer.last_loop < @loops.size
+  }
+
 // This is the only way to make a Plan. It panics if the pass has proposed one that breaks a rule.
 pub fn assemble(program: Program, schedule: Schedule, placement: Placement, before: Cost) -> Plan {
   claim checks.shapes_match(program, schedule) and checks.is_ordered(program, schedule)
@@ -39,22 +49,23 @@ pub fn assemble(program: Program, schedule: Schedule, placement: Placement, befo
   if not checks.check_lists(program, schedule) { panic("a loop's steps are out of order") }
   if not checks.check_buffers(program, schedule, placement) { panic("a result is lost too soon") }
 
+  loops = loop_code.write_loops(program, schedule, placement)
+  outputs = program.outputs.map(output => Output {
+    buffer: placement.buffer_of[output] else panic("every output is stored"),
+    shape: program.shape(output),
+  })
+
+  if not bounds.stays_in_buffers(loops, placement.buffers) {
+    panic("a loop uses memory that it doesn't have")
+  }
+
   after = cost.measure(program, schedule, placement)
   if after.peak_bytes > before.peak_bytes or after.traffic_bytes > before.traffic_bytes {
     panic("the plan costs more than the program did")
   }
 
-  Plan {
-    inputs: program.inputs.map(input => program.shape(input)),
-    loops: loop_code.write_loops(program, schedule, placement),
-    buffers: placement.buffers,
-    outputs: program.outputs.map(output => Output {
-      buffer: placement.buffer_of[output] else panic("every output is stored"),
-      shape: program.shape(output),
-    }),
-    before,
-    after,
-  }
+  inputs = program.inputs.map(input => program.shape(input))
+  Plan { inputs, loops, buffers: placement.buffers, outputs, before, after }
 }
 
 // Returns, for each loop, the buffers to allocate before it.

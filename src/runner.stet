@@ -1,6 +1,7 @@
 // Runs a plan's loop code in the plan's buffers.
 
 import ./bands
+import ./buffers { Buffer }
 import ./bytecode { Shape, Total, bytes_per_pixel }
 import ./kernel { Kernel }
 import ./loop_code { Loop, Place, Statement }
@@ -26,6 +27,14 @@ pub BadInputs is Shown {
 // A loop is cut into bands of about `band_size` pixels. That never changes a result.
 pub fn run(plan: Plan, inputs: [List<F32>], band_size: Size = 1 << 14) -> List<List<F32>>
     fails BadInputs {
+  claim succeeds
+    == (inputs.map(input => Int(input.size)) == plan.inputs.map(shape => shape.pixels()))
+
+  // The buffers never hold more pixels than the reported peak allows.
+  claim before Runner.run_loop(runner, _) {
+    runner.buffers.sum(pixels => pixels.size * bytes_per_pixel) <= plan.after.peak_bytes
+  }
+
   if inputs.size != plan.inputs.size { fail :wrong_count(plan.inputs.size, inputs.size) }
   for index, shape in plan.inputs {
     if inputs[index].size != shape.pixels() { fail :wrong_size(index, shape, inputs[index].size) }
@@ -34,18 +43,67 @@ pub fn run(plan: Plan, inputs: [List<F32>], band_size: Size = 1 << 14) -> List<L
   (allocations, releases) = (plan.allocations(), plan.releases())
   var runner = Runner { inputs, buffers: List.filled(plan.buffers.size, List<F32>()), band_size }
   for index, code in plan.loops {
+    invariant runner.buffers.size == plan.buffers.size
+    invariant every at, buffer in plan.buffers {
+      fits(
+        runner.buffers[at],
+        buffer,
+        buffer.first_loop < index and min(index, plan.loops.size - 1) <= buffer.last_loop,
+      )
+    }
+
     for buffer in allocations[index] {
+      invariant holds_just(runner.buffers, plan.buffers, index)
+
+      prove allocations[index].count_of(buffer) > 0
       runner.buffers[buffer] = List.filled(plan.buffers[buffer].bytes / bytes_per_pixel, F32(0))
     }
 
+    proof within_peak(runner.buffers, plan.buffers, index)
     runner.run_loop(code)
-    for buffer in releases[index] { runner.buffers[buffer] = [] }
+    for done, buffer in releases[index] {
+      invariant holds_just(runner.buffers, plan.buffers, index)
+      invariant every freed in releases[index][..done] { runner.buffers[freed].is_empty() }
+
+      runner.buffers[buffer] = []
+    }
+
+    prove every at in 0..plan.buffers.size {
+      if plan.is_freed_after(at, index) {
+        releases[index].count_of(Size(at)) == 1 and releases[index].has(Size(at))
+      }
+    }
   }
 
   plan.outputs.map(output => replace(edit runner.buffers[output.buffer], []))
 }
 
+spec fn fits(pixels: [F32], buffer: Buffer, is_allocated: Bool) -> Bool {
+  pixels.size * bytes_per_pixel <= if is_allocated { buffer.bytes } else { 0 }
+}
+
+// Whether the only pixels held are in the buffers that the plan has during loop `index`.
+spec fn holds_just(held: [List<F32>], planned: [Buffer], index: Int) -> Bool {
+  held.size == planned.size and every at, buffer in planned {
+    fits(held[at], buffer, buffer.first_loop <= index <= buffer.last_loop)
+  }
+}
+
+proof fn within_peak(held: [List<F32>], planned: [Buffer], index: Int) {
+  require holds_just(held, planned, index)
+  claim held.sum(pixels => pixels.size * bytes_per_pixel) <= buffers.held_during(planned, index)
+
+  if held.size > 0 {
+    within_peak(held[..held.size - 1], planned[..held.size - 1], index)
+  }
+}
+
+spec fn has_not_grown(now: [List<F32>], before: [List<F32>]) -> Bool {
+  now.size == before.size and every at in 0..now.size { now[at].size <= before[at].size }
+}
+
 type Runner { inputs: [List<F32>], buffers: List<List<F32>>, band_size: Size }
+  claim every method { has_not_grown(@buffers, old @buffers) }
 
 fn Runner.pixels(self, place: Place) -> [F32] {
   match place {
