@@ -28,6 +28,10 @@ pub fn Statement.source(self) -> Array? {
   if self is :set(_, :load(array) | :crop(array, _) | :filter(array, _)) { array } else { none }
 }
 
+pub fn Statement.written_buffer(self) -> Size? {
+  if self is :store(buffer, _) | :total(buffer, _, _, _) { buffer } else { none }
+}
+
 // The array that a statement writes, in a loop of this shape.
 pub fn Statement.target(self, shape: Shape) -> Array? {
   match self {

@@ -47,7 +47,7 @@ fn parallel_passes(
   var passes = List<Kernel>(), written = Set<Size>(), work = 0
   for index in 0..whole.targets.size.ceil_div(most_parallel_targets) {
     pass = kernel.compile(code, statement => {
-      buffer_of(statement) is some(buffer)
+      statement.written_buffer() is some(buffer)
         and pass_of[buffer] == index
         and (has_sums or not is_whole_sum(statement))
     }, number_in)
@@ -83,8 +83,4 @@ fn passes_by_buffer(code: Loop) -> Map<Size, Int> {
   }
 
   pass_of
-}
-
-fn buffer_of(statement: Statement) -> Size? {
-  if statement is :store(buffer, _) | :total(buffer, _, _, _) { buffer } else { none }
 }

@@ -5,6 +5,7 @@ import ./buffers { Buffer, Placement }
 import ./bytecode { Program, Shape }
 import ./checks
 import ./cost { Cost }
+import ./dataflow
 import ./loop_code { Loop }
 import ./schedule { Schedule }
 
@@ -59,6 +60,10 @@ pub fn assemble(program: Program, schedule: Schedule, placement: Placement, befo
     panic("a loop uses memory that it doesn't have")
   }
 
+  if not check_outputs(program, loops, placement.buffers, outputs) {
+    panic("the loop code doesn't compute the program's outputs")
+  }
+
   after = cost.measure(program, schedule, placement)
   if after.peak_bytes > before.peak_bytes or after.traffic_bytes > before.traffic_bytes {
     panic("the plan costs more than the program did")
@@ -66,6 +71,13 @@ pub fn assemble(program: Program, schedule: Schedule, placement: Placement, befo
 
   inputs = program.inputs.map(input => program.shape(input))
   Plan { inputs, loops, buffers: placement.buffers, outputs, before, after }
+}
+
+fn check_outputs(program: Program, loops: [Loop], planned: [Buffer], outputs: [Output]) -> Bool {
+  contents = dataflow.final_contents(program, loops, planned.size) else return false
+  every at, output in outputs {
+    contents[output.buffer] is some(:value(value)) and value == program.outputs[at]
+  }
 }
 
 // Returns, for each loop, the buffers to allocate before it.
