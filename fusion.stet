@@ -43,12 +43,16 @@ pub type Place = loop_code.Place
 // Merges the program's steps into shared loops, and reuses dead buffers. The plan's traffic and
 // peak are never higher than the program's.
 pub fn fuse(program: Program) -> Plan {
+  claim plans.computes(program, result.loops, result.buffers, result.outputs)
+
   (merged, before) = merging.merge_steps(program)
   plans.assemble(program, merged, buffers.with_reuse(program, merged), before)
 }
 
 // Plans the program as it's written, with a loop and a new buffer for each step.
 pub fn unfused(program: Program) -> Plan {
+  claim plans.computes(program, result.loops, result.buffers, result.outputs)
+
   steps = schedule.one_loop_per_step(program)
   placement = buffers.without_reuse(program, steps)
   plans.assemble(program, steps, placement, cost.measure(program, steps, placement))

@@ -115,6 +115,11 @@ pub type Program {
 
   // The inputs are listed in the order that they were declared.
   claim @inputs.size == input_count(@instructions)
+  claim every at, instruction in @instructions {
+    if instruction is :input(_) {
+      @inputs.get(input_count(@instructions[..at])) is some(input) and Int(input) == at
+    }
+  }
   claim every index, input in @inputs {
     @instructions.get(Int(input)) is some(:input(_))
       and input_count(@instructions[..Int(input)]) == index

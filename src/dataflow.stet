@@ -1,24 +1,62 @@
 // Checks that loop code computes what the bytecode does. It follows which result each register and
 // buffer holds, and takes nothing from the schedule or the placement on trust.
 
-import ./bytecode { Program, Shape, Tap, Value, scalar }
+part proofs/dataflow
+
+import ./buffers { Buffer }
+import ./bytecode { Program, Shape, Span, Tap, Value, scalar }
 import ./loop_code { Array, Loop, Statement }
+import ./meaning { Image, Machine, list_at, pixel_at, run_at, run_size, shape_of, total_of }
 
 // What a register or an array holds. Loop code doesn't say which constant a number came from.
 pub type Content = number(F32) | value(Value)
 
+// Whether the first `count` loops leave these contents, whatever the inputs and the buffers held.
+pub spec fn leaves(
+  program: Program,
+  loops: [Loop],
+  count: Int,
+  planned: [Buffer],
+  contents: [Content?],
+) -> Bool {
+  opaque
+
+  every inputs: List<List<F32>>, start: List<List<F32>> {
+    if meaning.are_inputs(program, inputs) and meaning.are_buffers(planned, start) {
+      world_for(program, inputs)
+        .is_in(meaning.after_loops(loops, inputs, start, count), planned, contents)
+    }
+  }
+}
+
 // Returns what each buffer holds after the last loop, or none if a loop makes a mistake.
-pub fn final_contents(program: Program, loops: [Loop], buffer_count: Size) -> List<Content?>? {
+pub fn final_contents(program: Program, loops: [Loop], planned: [Buffer]) -> List<Content?>? {
+  proved require every code in loops { has_room(code, planned) }
+  claim if result is some(contents) { leaves(program, loops, loops.size, planned, contents) }
+
   var memory = Memory {
-    contents: List.filled(buffer_count, none),
-    written_at: List.filled(buffer_count, no_line),
+    contents: List.filled(planned.size, none),
+    written_at: List.filled(planned.size, no_line),
   }
 
-  var registers = List<Content?>(), results = List<Content>()
-  for code in loops {
-    if not memory.begin_loop(code.body) { return none }
-    if not follow(program, code, memory, edit registers, edit results) { return none }
-    memory.end_loop(code.body, results)
+  var notes = Notes {}
+  for index, code in loops {
+    invariant memory.is_idle() and memory.contents.size == planned.size
+    invariant leaves(program, loops, index, planned, memory.contents)
+
+    if not memory.begin_loop(code.body) or not notes.follow(program, code, memory) { return none }
+    spec trace = Trace {
+      program,
+      code,
+      planned,
+      memory,
+      results: notes.results,
+      registers: notes.history,
+    }
+
+    prove trace.is_checked() by { unfold trace.is_checked() }
+    memory.end_loop(code.body, notes.results)
+    proof one_more_loop(trace, loops, index, memory.contents)
   }
 
   memory.contents
@@ -31,7 +69,13 @@ type Memory { contents: List<Content?>, written_at: List<Int> }
 
 // Returns false if two lines write the same buffer.
 fn Memory.begin_loop(edit self, body: [Statement]) -> Bool {
+  proved require @is_idle()
+  claim identical(@contents, old @contents)
+  claim if result { @has_writes(body, 0, body.size) }
+
   for line, statement in body {
+    invariant @has_writes(body, 0, line)
+
     buffer = statement.written_buffer() else continue
     if @written_at[buffer] != no_line { return false }
     @written_at[buffer] = line
@@ -41,30 +85,46 @@ fn Memory.begin_loop(edit self, body: [Statement]) -> Bool {
 }
 
 fn Memory.end_loop(edit self, body: [Statement], results: [Content]) {
+  proved require @has_writes(body, 0, body.size), results.size == body.size
+  claim @is_idle() and (old self).becomes(@contents, results)
+
   for line, statement in body {
+    invariant @has_writes(body, line, body.size) and (old self).becomes(@contents, results[..line])
+
     buffer = statement.written_buffer() else continue
     (@contents[buffer], @written_at[buffer]) = (results[line], no_line)
   }
 }
 
-// Works out what each line sets or writes. Returns false unless they do the loop's steps, in order.
-fn follow(
-  program: Program,
-  code: Loop,
-  memory: Memory,
-  edit registers: List<Content?>,
-  edit results: List<Content>,
-) -> Bool {
-  registers.clear()
-  registers.grow_to(code.register_count, none)
-  results.clear()
+// What each register holds, and what each line so far has set or written. The loops share one of
+// these, to save allocating.
+type Notes {
+  registers: List<Content?> = [],
+  results: List<Content> = [],
+  history: ProofOnly<List<List<Content?>>> = proof_only([]),  // Each state of the registers.
+}
+
+// Goes through a loop's body. Returns false unless it does the loop's steps, in order.
+fn Notes.follow(edit self, program: Program, code: Loop, memory: Memory) -> Bool {
+  claim if result {
+    @results.size == code.body.size and is_followed(program, code, memory, @results, @history)
+  }
+
+  @registers.clear()
+  @registers.grow_to(code.register_count, none)
+  @results.clear()
+  @history = proof_only([@registers])
   var steps_done = 0
   for line, statement in code.body {
-    content = result_of(program, code, memory, registers, line, code.steps.get(steps_done))
-      else return false
+    invariant @results.size == line and is_followed(program, code, memory, @results, @history)
+    invariant identical(@registers, @history[line])
+
+    next_step = code.steps.get(steps_done)
+    content = result_of(program, code, memory, @registers, line, next_step) else return false
     if statement is not :set(_, :load(_)) | :store(_, _) { steps_done += 1 }
-    if statement is :set(register, _) { registers[register] = content }
-    results.push(content)
+    if statement is :set(register, _) { @registers[register] = content }
+    @results.push(content)
+    @history = proof_only(@history + [@registers])
   }
 
   steps_done == code.steps.size
@@ -79,6 +139,8 @@ fn result_of(
   line: Size,
   next_step: Value?,
 ) -> Content? {
+  claim if result is some(content) { is_sound(program, code, memory, registers, line, content) }
+
   statement = code.body[line]
   if statement is :set(_, :load(array)) { return content_read(program, code, memory, line, array) }
   if statement is :store(_, register) {
@@ -111,6 +173,10 @@ fn content_read(
   line: Size,
   array: Array,
 ) -> Content? {
+  proved require code.body.get(line) is some(statement)
+    and identical(statement.source(), some(array))
+  claim if result is some(content) { is_found(program, code, memory, line, array, content) }
+
   content: Content = match array.place {
     :input(index) => :value(program.inputs[index])
     :constant(number) => :number(number)
@@ -166,6 +232,8 @@ fn performs(
 }
 
 fn holds(program: Program, content: Content?, operand: Value) -> Bool {
+  claim if result { content is some(held) and stands_for(program, held, operand) }
+
   match content {
     none => false
     some(:value(value)) => value == operand
@@ -181,6 +249,8 @@ fn Content.shape(self, program: Program) -> Shape? {
 
 // Weights are compared by their bits, since one may be NaN.
 fn are_same_taps(a: [Tap], b: [Tap]) -> Bool {
+  claim if result { identical(a, b) }
+
   a.size == b.size and every at in 0..a.size {
     a[at].down == b[at].down
       and a[at].right == b[at].right

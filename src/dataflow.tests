@@ -46,7 +46,9 @@ fn good_loops() -> List<Loop> {
   ]
 }
 
-fn is_accepted(loops: [Loop]) -> Bool { final_contents(sample(), loops, 3) is not none }
+fn is_accepted(loops: [Loop]) -> Bool {
+  final_contents(sample(), loops, fusion.fuse(sample()).buffers) is not none
+}
 
 fn accepts_line(index: Size, line: Size, statement: Statement) -> Bool {
   var loops = good_loops()
@@ -55,8 +57,9 @@ fn accepts_line(index: Size, line: Size, statement: Statement) -> Bool {
 }
 
 test "good code leaves each result that it stores in its buffer" {
-  expect fusion.fuse(sample()).loops == good_loops()
-  expect final_contents(sample(), good_loops(), 3)
+  plan = fusion.fuse(sample())
+  expect plan.loops == good_loops()
+  expect final_contents(sample(), plan.loops, plan.buffers)
     == [2, 3, 5].map(at => some(Content.value(Value(at))))
 }
 
@@ -99,5 +102,5 @@ test "a constant or a weight may be NaN, and a constant may be filtered or total
   program.output(program.emit(:filter(nan, [Tap { down: 1, right: 1, weight: -F32.nan() }])))
   program.output(program.sum(nan))
   plan = fusion.fuse(program)
-  expect final_contents(program, plan.loops, plan.buffers.size) is not none
+  expect final_contents(program, plan.loops, plan.buffers) is not none
 }

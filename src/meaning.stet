@@ -2,6 +2,7 @@
 //
 // The two share their arithmetic, which tests/meaning.tests compares with `run`.
 
+import ./buffers { Buffer }
 import ./bytecode {
   Binary, Program, Shape, Span, Tap, Total, Unary, Value, Window, input_count, scalar,
 }
@@ -11,6 +12,12 @@ import ./loop_code { Array, Expression, Loop }
 pub spec data Image { shape: Shape, pixels: List<F32> }
 
 // Bytecode computes a whole array at a time, and keeps them all.
+
+pub spec fn are_inputs(program: Program, inputs: [List<F32>]) -> Bool {
+  inputs.size == program.inputs.size and every index, input in program.inputs {
+    inputs[index].size == shape_of(program, Int(input)).pixels()
+  }
+}
 
 // The results of the first `count` instructions.
 pub spec fn results(program: Program, inputs: [List<F32>], count: Int) -> [Image] {
@@ -62,6 +69,12 @@ pub spec data Machine {
   buffers: List<List<F32>>,
   registers: List<F32>,
   gathered: List<List<F32>>,  // For each statement that's a total, its pixels so far.
+}
+
+// Whether these have the planned sizes. They may hold anything.
+pub spec fn are_buffers(planned: [Buffer], held: [List<F32>]) -> Bool {
+  held.size == planned.size
+    and every index in 0..held.size { planned[index].bytes == 4 * held[index].size }
 }
 
 // What the buffers hold after the first `count` loops.

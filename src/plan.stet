@@ -7,6 +7,7 @@ import ./checks
 import ./cost { Cost }
 import ./dataflow
 import ./loop_code { Loop }
+import ./meaning
 import ./schedule { Schedule }
 
 pub data Output { buffer: Size, shape: Shape }
@@ -35,8 +36,36 @@ pub type Plan {
     buffer.bytes > 0 and 0 <= buffer.first_loop <= buffer.last_loop < @loops.size
   }
 
+// Whether running the loops leaves each of the program's outputs in its buffer, bit for bit,
+// whatever the inputs are, and whatever the buffers held when they were allocated.
+pub spec fn computes(
+  program: Program,
+  loops: [Loop],
+  planned: [Buffer],
+  outputs: [Output],
+) -> Bool {
+  outputs.size == program.outputs.size and every inputs: List<List<F32>>, start: List<List<F32>> {
+    if meaning.are_inputs(program, inputs) and meaning.are_buffers(planned, start) {
+      images = meaning.results(program, inputs, program.instructions.size)
+      end = meaning.after_loops(loops, inputs, start, loops.size)
+      every at, output in outputs {
+        identical(
+          meaning.list_at(end, output.buffer),
+          meaning.image_of(images, program.outputs[at]).pixels,
+        )
+      }
+    }
+  }
+}
+
 // This is the only way to make a Plan. It panics if the pass has proposed one that breaks a rule.
 pub fn assemble(program: Program, schedule: Schedule, placement: Placement, before: Cost) -> Plan {
+  claim computes(program, result.loops, result.buffers, result.outputs)
+  claim result.inputs == program.inputs.map(input => meaning.shape_of(program, Int(input)))
+  claim every at, output in result.outputs {
+    output.shape == meaning.shape_of(program, Int(program.outputs[at]))
+  }
+
   claim checks.shapes_match(program, schedule) and checks.is_ordered(program, schedule)
   claim checks.lists_in_order(program, schedule)
   claim checks.keeps_contents(program, schedule, placement)
@@ -74,7 +103,10 @@ pub fn assemble(program: Program, schedule: Schedule, placement: Placement, befo
 }
 
 fn check_outputs(program: Program, loops: [Loop], planned: [Buffer], outputs: [Output]) -> Bool {
-  contents = dataflow.final_contents(program, loops, planned.size) else return false
+  proved require bounds.stays_in_buffers(loops, planned), outputs.size == program.outputs.size
+  claim if result { computes(program, loops, planned, outputs) }
+
+  contents = dataflow.final_contents(program, loops, planned) else return false
   every at, output in outputs {
     contents[output.buffer] is some(:value(value)) and value == program.outputs[at]
   }
