@@ -2,6 +2,7 @@
 
 pub module
 
+import ./src/baseline
 import ./src/buffers
 import ./src/bytecode
 import ./src/cost
@@ -44,6 +45,7 @@ pub type Place = loop_code.Place
 // peak are never higher than the program's.
 pub fn fuse(program: Program) -> Plan {
   claim plans.computes(program, result.loops, result.buffers, result.outputs)
+  claim baseline.is_cost_of(program, schedule.needed_steps(program), result.before)
 
   (merged, before) = merging.merge_steps(program)
   plans.assemble(program, merged, buffers.with_reuse(program, merged), before)
@@ -52,10 +54,11 @@ pub fn fuse(program: Program) -> Plan {
 // Plans the program as it's written, with a loop and a new buffer for each step.
 pub fn unfused(program: Program) -> Plan {
   claim plans.computes(program, result.loops, result.buffers, result.outputs)
+  claim baseline.is_cost_of(program, schedule.needed_steps(program), result.before)
 
   steps = schedule.one_loop_per_step(program)
-  placement = buffers.without_reuse(program, steps)
-  plans.assemble(program, steps, placement, cost.measure(program, steps, placement))
+  before = baseline.measure(program, schedule.needed_steps(program))
+  plans.assemble(program, steps, buffers.without_reuse(program, steps), before)
 }
 
 // Returns the plan's loops and buffers as pseudocode, for people to read.

@@ -1,12 +1,11 @@
-import ./buffers
-import ./bytecode { Shape, Window }
-import ./schedule { one_loop_per_step }
+import fusion { Program, Shape, Window }
 
 const image_bytes = 10 * 10 * 4
 
 fn unfused_cost(program: Program) -> Cost {
-  steps = one_loop_per_step(program)
-  measure(program, steps, buffers.without_reuse(program, steps))
+  plan = fusion.unfused(program)
+  expect plan.before == plan.after
+  plan.before
 }
 
 test "each step reads its operands and writes a new array, which is freed after its last use" {

@@ -3,7 +3,7 @@
 
 import graph { Graph }
 import parallel
-import ./buffers
+import ./baseline
 import ./bytecode { Program, Value }
 import ./cost { Cost }
 import ./groups { Budget, Groups }
@@ -19,6 +19,8 @@ const fewest_steps_for_threads = 2_000
 // Returns the merged loops, and the cost of the program as it's written. They need no more memory
 // than that.
 pub fn merge_steps(program: Program) -> (Schedule, Cost) {
+  claim baseline.is_cost_of(program, schedule.needed_steps(program), result.1)
+
   steps = schedule.needed_steps(program)
   var (groups, survey) = if steps.size < fewest_steps_for_threads {
     (Groups(program, steps), Survey(program, steps))
@@ -50,8 +52,9 @@ pub fn merge_steps(program: Program) -> (Schedule, Cost) {
 type Survey { before: Cost, users: Graph, arrays: List<Size> }
 
 fn Survey.new(program: Program, steps: [Value]) -> Survey {
-  separate = schedule.one_loop_per_step(program)
-  before = cost.measure(program, separate, buffers.without_reuse(program, separate))
+  claim baseline.is_cost_of(program, steps, result.before)
+
+  before = baseline.measure(program, steps)
   users = users_by_array(program, steps)
   Survey { before, arrays: shared_arrays(program, users), users }
 }

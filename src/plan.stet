@@ -24,7 +24,7 @@ pub type Plan {
   pub readonly before: Cost,
   pub readonly after: Cost,
 }
-  claim buffers.is_peak(@buffers, @loops.size, @after.peak_bytes)
+  claim cost.is_cost_of(@loops, @buffers, @after)
   claim @after.peak_bytes <= @before.peak_bytes and @after.traffic_bytes <= @before.traffic_bytes
 
   // The code only uses a buffer while it's allocated, and each output's lasts to the end.
@@ -61,6 +61,7 @@ pub spec fn computes(
 // This is the only way to make a Plan. It panics if the pass has proposed one that breaks a rule.
 pub fn assemble(program: Program, schedule: Schedule, placement: Placement, before: Cost) -> Plan {
   claim computes(program, result.loops, result.buffers, result.outputs)
+  claim result.before == before
   claim result.inputs == program.inputs.map(input => meaning.shape_of(program, Int(input)))
   claim every at, output in result.outputs {
     output.shape == meaning.shape_of(program, Int(program.outputs[at]))
@@ -93,7 +94,7 @@ pub fn assemble(program: Program, schedule: Schedule, placement: Placement, befo
     panic("the loop code doesn't compute the program's outputs")
   }
 
-  after = cost.measure(program, schedule, placement)
+  after = cost.measure(loops, placement.buffers, program.inputs.size)
   if after.peak_bytes > before.peak_bytes or after.traffic_bytes > before.traffic_bytes {
     panic("the plan costs more than the program did")
   }

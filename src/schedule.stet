@@ -17,10 +17,44 @@ pub fn Schedule.new(program: Program, take loops: List<List<Value>>) -> Schedule
   Schedule { loops, loop_of }
 }
 
+pub spec fn is_needed_step(program: Program, value: Value) -> Bool {
+  decreases program.instructions.size - Int(value)
+
+  program.instructions.get(Int(value)) is some(instruction)
+    and instruction is not :input(_) | :constant(_)
+    and (program.outputs.has(value) or any user: Value {
+      user > value
+        and program.instructions.get(Int(user)) is some(later)
+        and later.reads(value)
+        and is_needed_step(program, user)
+    })
+}
+
 // Returns the steps that an output needs, in the program's order.
 pub fn needed_steps(program: Program) -> List<Value> {
+  claim every value: Value { result.has(value) == is_needed_step(program, value) }
+  claim every at in 1..result.size { result[at - 1] < result[at] }
+
   var is_needed = output_table(program), steps = List<Value>()
   for at, instruction in reverse program.instructions {
+    invariant every step: Value {
+      steps.has(step) == (Int(step) >= at and is_needed_step(program, step))
+    }
+
+    invariant every step in steps { Int(step) >= at }
+    invariant every index in 1..steps.size { steps[index - 1] > steps[index] }
+    invariant every operand: Value {
+      if is_needed.get(operand) is some(is_marked) {
+        is_marked
+          == (program.outputs.has(operand) or any user: Value {
+            Int(user) >= at
+              and program.instructions.get(Int(user)) is some(later)
+              and later.reads(operand)
+              and is_needed_step(program, user)
+          })
+      }
+    }
+
     value = Value(at)
     if is_needed[value] and program.is_step(value) {
       steps.push(value)
@@ -38,6 +72,10 @@ pub fn one_loop_per_step(program: Program) -> Schedule {
 }
 
 pub fn output_table(program: Program) -> SideTable<Value, Bool> {
+  claim every value: Value {
+    if result.get(value) is some(is_marked) { is_marked == program.outputs.has(value) }
+  }
+
   var is_output = SideTable<Value, Bool>.filled(program.instructions, false)
   for output in program.outputs { is_output[output] = true }
   is_output
