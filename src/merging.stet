@@ -7,14 +7,11 @@ import ./baseline
 import ./bytecode { Program, Value }
 import ./cost { Cost }
 import ./groups { Budget, Groups }
-import ./schedule { Schedule, loop_shape }
+import ./schedule { Schedule, fewest_steps_for_threads, loop_shape }
 
 // How many of the loops that last used an array a step tries to join. Trying them all would take
 // cubic time for a flat field that thousands of exposures read.
 const lookback = 4
-
-// Starting threads takes about as long as planning this many steps.
-const fewest_steps_for_threads = 2_000
 
 // Returns the merged loops, and the cost of the program as it's written. They need no more memory
 // than that.

@@ -1,5 +1,6 @@
 // A finished plan: the loops, their buffers and their cost.
 
+import parallel
 import ./bounds
 import ./buffers { Buffer, Placement }
 import ./bytecode { Program, Shape }
@@ -8,7 +9,7 @@ import ./cost { Cost }
 import ./dataflow
 import ./loop_code { Loop }
 import ./meaning
-import ./schedule { Schedule }
+import ./schedule { Schedule, fewest_steps_for_threads }
 
 pub data Output { buffer: Size, shape: Shape }
 
@@ -75,42 +76,54 @@ pub fn assemble(program: Program, schedule: Schedule, placement: Placement, befo
   claim result.loops.map(code => code.steps) == schedule.loops
     and result.buffers == placement.buffers
 
-  if not checks.check_shapes(program, schedule) { panic("a loop's steps differ in shape") }
-  if not checks.check_order(program, schedule) { panic("a result is read before it's complete") }
-  if not checks.check_lists(program, schedule) { panic("a loop's steps are out of order") }
-  if not checks.check_buffers(program, schedule, placement) { panic("a result is lost too soon") }
-
   loops = loop_code.write_loops(program, schedule, placement)
   outputs = program.outputs.map(output => Output {
     buffer: placement.buffer_of[output] else panic("every output is stored"),
     shape: program.shape(output),
   })
 
-  if not bounds.stays_in_buffers(loops, placement.buffers) {
-    panic("a loop uses memory that it doesn't have")
+  planned = placement.buffers
+  if program.instructions.size < fewest_steps_for_threads {
+    check_proposal(program, schedule, placement)
+    check_code(program, loops, planned, outputs)
+  } else {
+    _ = parallel.both_complete(
+      () => check_proposal(program, schedule, placement),
+      () => check_code(program, loops, planned, outputs),
+    )
   }
 
-  if not check_outputs(program, loops, placement.buffers, outputs) {
-    panic("the loop code doesn't compute the program's outputs")
-  }
-
-  after = cost.measure(loops, placement.buffers, program.inputs.size)
+  after = cost.measure(loops, planned, program.inputs.size)
   if after.peak_bytes > before.peak_bytes or after.traffic_bytes > before.traffic_bytes {
     panic("the plan costs more than the program did")
   }
 
   inputs = program.inputs.map(input => program.shape(input))
-  Plan { inputs, loops, buffers: placement.buffers, outputs, before, after }
+  Plan { inputs, loops, buffers: planned, outputs, before, after }
 }
 
-fn check_outputs(program: Program, loops: [Loop], planned: [Buffer], outputs: [Output]) -> Bool {
-  proved require bounds.stays_in_buffers(loops, planned), outputs.size == program.outputs.size
-  claim if result { computes(program, loops, planned, outputs) }
+fn check_proposal(program: Program, schedule: Schedule, placement: Placement) {
+  if not checks.check_shapes(program, schedule) { panic("a loop's steps differ in shape") }
+  if not checks.check_order(program, schedule) { panic("a result is read before it's complete") }
+  if not checks.check_lists(program, schedule) { panic("a loop's steps are out of order") }
+  if not checks.check_buffers(program, schedule, placement) { panic("a result is lost too soon") }
+}
 
-  contents = dataflow.final_contents(program, loops, planned) else return false
-  every at, output in outputs {
+fn check_code(program: Program, loops: [Loop], planned: [Buffer], outputs: [Output]) {
+  proved require outputs.size == program.outputs.size
+  claim bounds.stays_in_buffers(loops, planned) and computes(program, loops, planned, outputs)
+
+  if not bounds.stays_in_buffers(loops, planned) {
+    panic("a loop uses memory that it doesn't have")
+  }
+
+  contents =
+    dataflow.final_contents(program, loops, planned) else panic("a loop doesn't compute its steps")
+  has_outputs = every at, output in outputs {
     contents[output.buffer] is some(:value(value)) and value == program.outputs[at]
   }
+
+  if not has_outputs { panic("an output isn't in its buffer") }
 }
 
 // Returns, for each loop, the buffers to allocate before it.

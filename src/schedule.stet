@@ -5,6 +5,9 @@ import ./bytecode { Program, Shape, Value }
 // The loop of an input, a constant, or a step that no output needs.
 pub const no_loop = -1
 
+// Starting threads takes about as long as planning this many steps.
+pub const fewest_steps_for_threads = 2_000
+
 // The loops in the order that they run, each with its steps in the program's order.
 pub data Schedule { loops: List<List<Value>>, loop_of: SideTable<Value, Int> }
 
