@@ -1,6 +1,6 @@
 // Reads random programs' plans as a code generator would, and holds them to the package's rules.
 
-import fusion { Array, Cost, Loop, Plan, Shape }
+import fusion { Array, Cost, Expression, Loop, Plan, Shape }
 import random
 import ./samples
 
@@ -19,7 +19,8 @@ fn audit(plan: Plan) -> Cost {
         traffic_bytes += 4 * shape.rows * shape.columns
       }
 
-      :set(_, expression) = statement else continue
+      :set(register, expression) = statement else continue
+      expect not registers_read(expression).has(register)
       (:load(array) | :crop(array, _) | :filter(array, _)) = expression else continue
       if array.place is :constant(_) { continue }
       if array.place is :buffer(buffer) {
@@ -53,6 +54,15 @@ fn audit(plan: Plan) -> Cost {
   Cost { loops: plan.loops.size, traffic_bytes, peak_bytes }
 }
 
+fn registers_read(expression: Expression) -> List<Size> {
+  match expression {
+    :load(_) | :crop(_, _) | :filter(_, _) => []
+    :unary(_, a) => [a]
+    :binary(_, a, b) => [a, b]
+    :select(mask, a, b) => [mask, a, b]
+  }
+}
+
 fn written(code: Loop, at: Size) -> (Size, Shape)? {
   match code.body[at] {
     :set(_, _) => none
@@ -81,6 +91,8 @@ test "a plan uses its buffers safely, and costs what it reports" (seed: u32) {
     (unfused, fused) = (fusion.unfused(program), fusion.fuse(program))
     expect audit(unfused) == unfused.after and unfused.after == fused.before
     expect audit(fused) == fused.after
+    expect fused.loops.flat_map(code => copy code.steps).sorted()
+      == unfused.loops.map(code => code.steps[0])
     expect fused.after.peak_bytes <= fused.before.peak_bytes
     expect fused.after.traffic_bytes <= fused.before.traffic_bytes
   }
