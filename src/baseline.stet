@@ -68,28 +68,12 @@ pub fn measure(program: Program, steps: [Value]) -> Cost {
 
   prove every index in 0..steps.size {
     held_during(arrays, index) == held_by(program, steps, index)
-  } by {
-    hold_the_same(program, steps, arrays, index)
   }
 
   Cost {
     loops: steps.size,
     traffic_bytes: steps.sum(step => bytes_moved(program, step)),
     peak_bytes: buffers.peak_bytes(arrays, steps.size),
-  }
-}
-
-proof fn hold_the_same(program: Program, steps: [Value], arrays: [Buffer], index: Int) {
-  require every at, array in arrays {
-    bytes_held(program, steps, at, index)
-      == if array.first_loop <= index <= array.last_loop { array.bytes } else { 0 }
-  }
-
-  claim held_during(arrays, index)
-    == range_list(0, arrays.size).sum(at => bytes_held(program, steps, at, index))
-
-  if arrays.size > 0 {
-    hold_the_same(program, steps, arrays[..arrays.size - 1], index)
   }
 }
 

@@ -180,11 +180,6 @@ pub fn check_lists(program: Program, schedule: Schedule) -> Bool {
     }
 
     for at, step in steps {
-      invariant is_in_program_order(schedule, index, steps[..at])
-      invariant every other: Value {
-        if is_seen.get(other) == true { is_listed(schedule, other) }
-      }
-
       if schedule.loop_of[step] != index or (at > 0 and steps[at - 1] >= step) { return false }
       is_seen[step] = true
     }

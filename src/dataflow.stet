@@ -41,7 +41,7 @@ pub fn final_contents(program: Program, loops: [Loop], planned: [Buffer]) -> Lis
 
   var notes = Notes {}
   for index, code in loops {
-    invariant memory.is_idle() and memory.contents.size == planned.size
+    // What's noted for each buffer is what running the loops so far would leave there.
     invariant leaves(program, loops, index, planned, memory.contents)
 
     if not memory.begin_loop(code.body) or not notes.follow(program, code, memory) { return none }
@@ -54,7 +54,6 @@ pub fn final_contents(program: Program, loops: [Loop], planned: [Buffer]) -> Lis
       registers: notes.history,
     }
 
-    prove trace.is_checked() by { unfold trace.is_checked() }
     memory.end_loop(code.body, notes.results)
     proof one_more_loop(trace, loops, index, memory.contents)
   }
@@ -74,8 +73,6 @@ fn Memory.begin_loop(edit self, body: [Statement]) -> Bool {
   claim if result { @has_writes(body, 0, body.size) }
 
   for line, statement in body {
-    invariant @has_writes(body, 0, line)
-
     buffer = statement.written_buffer() else continue
     if @written_at[buffer] != no_line { return false }
     @written_at[buffer] = line

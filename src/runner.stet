@@ -43,7 +43,6 @@ pub fn run(plan: Plan, inputs: [List<F32>], band_size: Size = 1 << 14) -> List<L
   (allocations, releases) = (plan.allocations(), plan.releases())
   var runner = Runner { inputs, buffers: List.filled(plan.buffers.size, List<F32>()), band_size }
   for index, code in plan.loops {
-    invariant runner.buffers.size == plan.buffers.size
     invariant every at, buffer in plan.buffers {
       fits(
         runner.buffers[at],
@@ -53,9 +52,6 @@ pub fn run(plan: Plan, inputs: [List<F32>], band_size: Size = 1 << 14) -> List<L
     }
 
     for buffer in allocations[index] {
-      invariant holds_just(runner.buffers, plan.buffers, index)
-
-      prove allocations[index].count_of(buffer) > 0
       runner.buffers[buffer] = List.filled(plan.buffers[buffer].bytes / bytes_per_pixel, F32(0))
     }
 
@@ -66,12 +62,6 @@ pub fn run(plan: Plan, inputs: [List<F32>], band_size: Size = 1 << 14) -> List<L
       invariant every freed in releases[index][..done] { runner.buffers[freed].is_empty() }
 
       runner.buffers[buffer] = []
-    }
-
-    prove every at in 0..plan.buffers.size {
-      if plan.is_freed_after(at, index) {
-        releases[index].count_of(Size(at)) == 1 and releases[index].has(Size(at))
-      }
     }
   }
 

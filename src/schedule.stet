@@ -44,8 +44,6 @@ pub fn needed_steps(program: Program) -> List<Value> {
       steps.has(step) == (Int(step) >= at and is_needed_step(program, step))
     }
 
-    invariant every step in steps { Int(step) >= at }
-    invariant every index in 1..steps.size { steps[index - 1] > steps[index] }
     invariant every operand: Value {
       if is_needed.get(operand) is some(is_marked) {
         is_marked

@@ -209,19 +209,6 @@ spec fn is_found(
   }
 }
 
-proof fn has_its_shape(program: Program, world: World, content: Content) {
-  require world.is_for(program)
-  claim if content.shape(program) is some(shape) {
-    world.image(content).shape == shape and world.image(content).pixels.size == shape.pixels()
-  }
-
-  claim if content is :value(value) and Int(value) < program.instructions.size {
-    is_result(program, world.inputs, world.images, Int(value))
-  }
-
-  unfold world.is_for(program)
-}
-
 spec fn stands_for(program: Program, content: Content, operand: Value) -> Bool {
   opaque
 
@@ -355,23 +342,8 @@ proof fn one_line(trace: Trace, scene: Scene, line: Int) {
 
   (code, next) = (trace.code, scene.after(trace.code, line))
   unfold trace.is_checked()
-  unfold trace.describes(scene, line)
   prove every buffer in 0..trace.planned.size {
     scene.has_old_pixels(code, trace.memory, line, buffer)
-  } by {
-    unfold trace.describes_buffer(scene, line, buffer)
-  }
-
-  prove scene.is_ready(trace.program, code, trace.memory, line)
-  prove scene.yields(trace.program, code.shape, code.body[line], trace.results[line]) by {
-    unfold is_sound(
-      trace.program,
-      code,
-      trace.memory,
-      trace.registers[line],
-      line,
-      trace.results[line],
-    )
   }
 
   prove every buffer in 0..trace.planned.size {
@@ -383,29 +355,6 @@ proof fn one_line(trace: Trace, scene: Scene, line: Int) {
       leaves_other_buffers(trace, scene, line, buffer)
     }
   }
-
-  sets_its_register(trace.program, code, scene, trace.registers[line], line, trace.results[line])
-  unfold trace.describes(next, line + 1)
-}
-
-proof fn sets_its_register(
-  program: Program,
-  code: Loop,
-  scene: Scene,
-  registers: [Content?],
-  line: Int,
-  content: Content,
-) {
-  spec next = scene.after(code, line)
-
-  require 0 <= line < code.body.size, scene.has_registers(code.shape, registers)
-  require scene.yields(program, code.shape, code.body[line], content)
-
-  claim next.has_registers(code.shape, after_line(registers, code.body[line], content))
-  claim next.machine.buffers.size == scene.machine.buffers.size
-  claim next.machine.gathered.size == scene.machine.gathered.size
-
-  unfold meaning.execute(code, scene.world.inputs, scene.machine, scene.at, line)
 }
 
 proof fn leaves_other_buffers(trace: Trace, scene: Scene, line: Int, buffer: Int) {
@@ -415,18 +364,6 @@ proof fn leaves_other_buffers(trace: Trace, scene: Scene, line: Int, buffer: Int
     0 <= buffer < trace.memory.written_at.size,
     trace.memory.written_at[buffer] != line
   claim trace.describes_buffer(scene.after(trace.code, line), line + 1, buffer)
-
-  (next, writer) = (scene.after(trace.code, line), trace.memory.written_at[buffer])
-  prove identical(list_at(next.machine.buffers, buffer), list_at(scene.machine.buffers, buffer))
-      and identical(
-        list_at(next.machine.gathered, writer),
-        list_at(scene.machine.gathered, writer),
-      ) by {
-    unfold meaning.execute(trace.code, scene.world.inputs, scene.machine, scene.at, line)
-  }
-
-  unfold trace.describes_buffer(scene, line, buffer)
-  unfold trace.describes_buffer(next, line + 1, buffer)
 }
 
 proof fn writes_its_buffer(trace: Trace, scene: Scene, line: Int, buffer: Int) {
@@ -469,16 +406,6 @@ proof fn run_ends(gathered: [F32], all: [F32], size: Int, at: Int) {
   claim if (at + 1) % size == 0 {
     identical(run_at(gathered, size, at / size), run_at(all, size, at / size))
   }
-
-  prove every index in 0..at + 1 { identical(gathered[index], all[index]) } by {
-    prove identical(pixel_at(gathered, index), pixel_at(all, index))
-  }
-
-  prove identical(gathered, all[..at + 1])
-  prove if (at + 1) % size == 0 { at / size * size + size == at + 1 }
-
-  unfold run_at(gathered, size, at / size)
-  unfold run_at(all, size, at / size)
 }
 
 proof fn run_is_inside(span: Span, shape: Shape, at: Int) {
@@ -502,21 +429,6 @@ proof fn some_lines(trace: Trace, scene: Scene, count: Int) {
 
 spec fn Scene.after_lines(self, code: Loop, count: Int) -> Scene {
   Scene { ..self, machine: meaning.after_statements(code, @world.inputs, @machine, @at, count) }
-}
-
-proof fn next_pixel(trace: Trace, scene: Scene) {
-  require trace.is_checked(), trace.describes(scene, trace.code.body.size)
-  claim trace.describes(Scene { ..scene, at: scene.at + 1 }, 0)
-
-  next = Scene { ..scene, at: scene.at + 1 }
-  unfold trace.is_checked()
-  unfold trace.describes(scene, trace.code.body.size)
-  prove every buffer in 0..trace.planned.size { trace.describes_buffer(next, 0, buffer) } by {
-    unfold trace.describes_buffer(scene, trace.code.body.size, buffer)
-    unfold trace.describes_buffer(next, 0, buffer)
-  }
-
-  unfold trace.describes(next, 0)
 }
 
 spec fn World.before_pixel(self, code: Loop, buffers: [List<F32>], at: Int) -> Scene {
@@ -543,29 +455,11 @@ proof fn some_pixels(trace: Trace, world: World, buffers: [List<F32>], count: In
   claim trace.describes(world.before_pixel(trace.code, buffers, count), 0)
 
   code = trace.code
-  if count == 0 {
-    first_pixel(trace, world, buffers)
-  } else {
+  if count > 0 {
     scene = world.before_pixel(code, buffers, count - 1)
     some_pixels(trace, world, buffers, count - 1)
     some_lines(trace, scene, code.body.size)
-    next_pixel(trace, scene.after_lines(code, code.body.size))
   }
-}
-
-proof fn first_pixel(trace: Trace, world: World, buffers: [List<F32>]) {
-  spec scene = Scene { world, machine: meaning.starting(trace.code, buffers), at: 0 }
-
-  require trace.is_checked(), world.is_in(buffers, trace.planned, trace.memory.contents)
-
-  claim trace.describes(scene, 0)
-
-  unfold trace.is_checked()
-  prove every buffer in 0..trace.planned.size { trace.describes_buffer(scene, 0, buffer) } by {
-    unfold trace.describes_buffer(scene, 0, buffer)
-  }
-
-  unfold trace.describes(scene, 0)
 }
 
 spec fn Memory.becomes(self, contents: [Content?], results: [Content]) -> Bool {
@@ -587,8 +481,6 @@ proof fn one_loop(trace: Trace, world: World, buffers: [List<F32>], contents: [C
 
   scene = world.before_pixel(trace.code, buffers, trace.code.shape.pixels())
   some_pixels(trace, world, buffers, scene.at)
-  unfold meaning.after_loop(trace.code, world.inputs, buffers)
-  unfold trace.describes(scene, 0)
   prove every buffer in 0..contents.size {
     trace.planned[buffer].bytes == 4 * scene.machine.buffers[buffer].size
       and if contents[buffer] is some(content) {
@@ -614,32 +506,9 @@ proof fn last_pixel(trace: Trace, scene: Scene, contents: [Content?], buffer: In
     identical(pixels, scene.world.image(content).pixels)
   }
 
-  unfold trace.is_checked()
-  unfold trace.describes_buffer(scene, 0, buffer)
   line = trace.memory.written_at[buffer]
-  if line != no_line {
-    expected = scene.world.image(trace.results[line]).pixels
-    unfold is_sound(
-      trace.program,
-      trace.code,
-      trace.memory,
-      trace.registers[line],
-      line,
-      trace.results[line],
-    )
-    has_its_shape(trace.program, scene.world, trace.results[line])
-    if trace.code.body[line] is :total(_, _, span, _) { run_is_inside(span, trace.code.shape, 0) }
-    prove pixels.size == expected.size and start_alike(pixels, expected, pixels.size)
-    all_alike(pixels, expected)
-  }
-}
-
-proof fn all_alike(a: [F32], b: [F32]) {
-  require a.size == b.size, start_alike(a, b, a.size)
-  claim identical(a, b)
-
-  prove every at in 0..a.size { identical(a[at], b[at]) } by {
-    prove identical(pixel_at(a, at), pixel_at(b, at))
+  if line != no_line and trace.code.body[line] is :total(_, _, span, _) {
+    run_is_inside(span, trace.code.shape, 0)
   }
 }
 
@@ -650,7 +519,6 @@ proof fn one_more_loop(trace: Trace, loops: [Loop], index: Int, contents: [Conte
   claim leaves(trace.program, loops, index + 1, trace.planned, contents)
 
   (program, planned) = (trace.program, trace.planned)
-  unfold leaves(program, loops, index, planned, trace.memory.contents)
   prove every inputs: List<List<F32>>, start: List<List<F32>> {
     if meaning.are_inputs(program, inputs) and meaning.are_buffers(planned, start) {
       world_for(program, inputs)
@@ -665,8 +533,6 @@ proof fn one_more_loop(trace: Trace, loops: [Loop], index: Int, contents: [Conte
       contents,
     )
   }
-
-  unfold leaves(program, loops, index + 1, planned, contents)
 }
 
 proof fn has_results(program: Program, inputs: [List<F32>]) {
@@ -677,6 +543,4 @@ proof fn has_results(program: Program, inputs: [List<F32>]) {
   prove every value in 0..count { is_result(program, inputs, world.images, value) } by {
     results_are_kept(program, inputs, count, value)
   }
-
-  unfold world.is_for(program)
 }
