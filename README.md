@@ -89,25 +89,47 @@ in that way, on all cores, and `fusion.unfused` gives the plan with one loop for
 
 ## What you can rely on
 
-**Proved:** a plan's `after.peak_bytes` is exactly the most that its buffers hold during any loop.
+**Proved,** for every program:
+- `plan.after` is exact. Its peak is the most that the plan's buffers hold during any loop, and its
+  traffic is what the loop code reads and writes, counted as [NOTES.md](NOTES.md) says.
+- So is `plan.before`, for just the steps that an output needs, each with its own loop and array.
+- `allocations()` lists each buffer once, before its first loop. `releases()` lists each once, after
+  its last, and leaves out the outputs.
+- `run` refuses inputs only if their number or a size is wrong, and then always. As it starts each
+  loop, its buffers have no more pixels than the reported peak allows.
+- `emit` and `output` leave the program as it was if they fail, and no instruction depends on itself
+  or on a later one.
 
-**Checked on every call,** by checks that are proved to let no violation through. `fuse` panics
-instead of returning a plan that breaks one of these:
-- The steps of a loop pass over the same shape, and no loop needs a later one.
+**Checked on every call,** by checks that are proved to let no violation through. `fuse` and
+`unfused` panic instead of returning a plan that breaks one of these:
+- The loop code gives each output exactly the pixels that the bytecode does, whatever the inputs are
+  and whatever a new buffer happens to hold. So fusing doesn't change a pixel. That's bit for bit,
+  with every NaN alike, for loops that run a pixel at a time as
+  [src/meaning.stet](src/meaning.stet) defines. `run` works another way, and is only tested.
+- The loop code only uses a buffer while it's allocated, and as an array of its size. Each output's
+  buffer lasts to the end.
+- The steps of a loop pass over the same shape, and no loop needs a later one. No step is listed
+  twice, or before one that it uses.
 - A total, or a neighboring pixel, is read only after the loop that computes it has ended.
 - Each output, and each result that a later loop reads, has a buffer of its size, which isn't freed
   or overwritten while it's needed.
-- The reported peak and traffic are no higher after than before.
+- The peak and the traffic are no higher after than before.
 
 **Only tested,** mostly on random programs:
-- Those checks never fail.
-- The loop code, allocations and releases follow the order and buffers that were checked.
-- Fused and unfused plans give the same pixels, bit for bit, as a plain model of the bytecode.
-- `run` gives those pixels however a loop is shared among cores. That includes sums, which it adds
-  up in any order when a bound on the rounding shows that the order can't matter.
+- Those checks never fail, and nothing else panics or runs forever.
+- `emit` gives each result the right shape, and refuses shapes and windows that don't fit. The
+  proofs take those shapes as given, so that's also what keeps a read inside its array.
+- `run` gives the same pixels as a plain model of the bytecode, and as src/meaning.stet, however a
+  loop is shared among cores.
+- That includes sums, which it adds up in any order when a bound on the rounding shows that the
+  order can't matter. The bound is tried on sums whose roundings all go the same way.
+- The memory that a run really takes is close to the reported peak, which
+  [test/memory.stet](test/memory.stet) measures.
+- No two outputs share a buffer, a fused plan has no step that isn't needed, and no statement reads
+  the register that it sets.
 - Merging makes exactly the same choices as its plain version, which is kept in tests/.
-- The traffic figures and the peak before fusing are right.
 - How much gets fused. Merging is greedy, so a plan isn't always the best one possible.
+- The listing.
 
 ## Speed
 
