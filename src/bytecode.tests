@@ -59,6 +59,15 @@ test "a refused instruction leaves the program as it was" {
   expect program == before
 }
 
+test "so does a mean that has room for its sum, but not for its division" {
+  var program = Program()
+  image = program.input(1 << 30, (1 << 30) - 1)
+  before = copy program
+
+  expect program.mean(image, :each_row) fails :too_many_bytes
+  expect program == before
+}
+
 test "an output is copied if it's an input, a constant or already an output" {
   var program = Program()
   (image, two) = (program.input(3, 4), program.constant(2.0))
