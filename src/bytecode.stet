@@ -125,6 +125,11 @@ pub type Program {
       and input_count(@instructions[..Int(input)]) == index
   }
 
+  // Whatever is refused leaves the program as it was.
+  claim every method {
+    if fails { identical(self, old self) }
+  }
+
 pub spec fn input_count(instructions: [Instruction]) -> Int {
   instructions.count(instruction => instruction is :input(_))
 }
@@ -140,9 +145,8 @@ pub fn Program.is_step(self, value: Value) -> Bool {
 
 pub fn Program.is_total(self, value: Value) -> Bool { @instructions[value] is :total(_, _, _) }
 
-// Adds an instruction, and returns its result. One that's refused leaves the program as it was.
+// Adds an instruction, and returns its result.
 pub fn Program.emit(edit self, take instruction: Instruction) -> Value fails BadInstruction {
-  claim if fails { identical(self, old self) }
   claim if succeeds {
     Int(result) == old @instructions.size
       and identical(@instructions, old @instructions + [instruction])
@@ -165,8 +169,6 @@ pub fn Program.emit(edit self, take instruction: Instruction) -> Value fails Bad
 
 // Makes a value the program's next output.
 pub fn Program.output(edit self, value: Value) fails BadInstruction {
-  claim if fails { identical(self, old self) }
-
   @check_known(value)
 
   // Each output gets a buffer of its own, so anything that wouldn't have one is copied.
