@@ -246,8 +246,15 @@ pub fn Program.sum(edit self, image: Value, span: Span = :whole_image) -> Value
 // Adds a sum, and its division by the number of pixels summed.
 pub fn Program.mean(edit self, image: Value, span: Span = :whole_image) -> Value
     fails BadInstruction {
+  // Nothing is added unless all three fit. They write and read the sum and the count, and write the
+  // mean.
+  @check_known(image)
+  shape = @result_shape(:total(:sum, span, image))
+  bytes = i128(@shape(image).bytes()) + 3 * i128(shape.bytes()) + 2 * scalar.bytes()
+  if Int.of(bytes + @bytes_touched) is none { fail :too_many_bytes }
+
   total = @sum(image, span)
-  count = @constant(F32(@shape(image).pixels() / @shape(total).pixels()))
+  count = @constant(F32(@shape(image).pixels() / shape.pixels()))
   @divide(total, count)
 }
 

@@ -68,6 +68,22 @@ test "so does a mean that has room for its sum, but not for its division" {
   expect program == before
 }
 
+test "but a mean is accepted whenever its three instructions would be" {
+  var program = Program()
+  (image, span) = (program.input(2, 3), each(Span.all))
+  _ = program.input(1 << 30, 1 << 30)
+  _ = program.input(1 << 30, (1 << 30) - 1)
+  _ = program.input(1, (1 << 30) - each(7..30))
+
+  var by_hand = copy program
+  _ = by_hand.divide(by_hand.sum(image, span), by_hand.constant(1.0)) catch :too_many_bytes {
+    expect program.mean(image, span) fails :too_many_bytes
+    return
+  }
+
+  expect program.mean(image, span) succeeds
+}
+
 test "an output is copied if it's an input, a constant or already an output" {
   var program = Program()
   (image, two) = (program.input(3, 4), program.constant(2.0))
