@@ -103,6 +103,13 @@ test "totals, masks and edges give the answers worked out by hand" {
   ]
 }
 
+test "a shift keeps the sign of a zero" {
+  var program = Program()
+  shifted = program.shift(program.input(1, 2), 0, 1)
+  program.output(program.divide(program.constant(1.0), shifted))
+  expect fusion.run(fusion.fuse(program), [[1.0, -0.0]]) == [[-F32.infinity(), -F32.infinity()]]
+}
+
 test "a sum doesn't lose faint pixels after a bright one" {
   var program = Program()
   image = program.input(1, 5)
