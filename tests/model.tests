@@ -23,11 +23,10 @@ pub fn outputs(program: Program, inputs: [List<F32>]) -> List<List<F32>> {
       :total(kind, :whole_image, a) => [[total(kind, flatten(images[Int(a)]))]]
       :total(kind, :each_row, a) => images[Int(a)].map(row => List.filled(1, total(kind, row)))
       :filter(a, taps) => draw(images[Int(a)].size, images[Int(a)][0].size, (y, x) => {
-        var sum = F32(0)
-        for tap in taps {
-          sum += tap.weight * nearest(images[Int(a)], y + tap.down, x + tap.right)
-        }
-
+        products =
+          taps.map(tap => tap.weight * nearest(images[Int(a)], y + tap.down, x + tap.right))
+        var sum = products[0]
+        for product in products[1..] { sum += product }
         sum
       })
       :crop(a, window) => draw(window.shape.rows, window.shape.columns, (y, x) => {

@@ -1,4 +1,4 @@
-import fusion { BadInputs, Binary, Program, Shape, Total, Window }
+import fusion { BadInputs, Binary, Program, Shape, Tap, Total, Window }
 import random
 import ./model
 import ./samples
@@ -108,6 +108,26 @@ test "a shift keeps the sign of a zero" {
   shifted = program.shift(program.input(1, 2), 0, 1)
   program.output(program.divide(program.constant(1.0), shifted))
   expect fusion.run(fusion.fuse(program), [[1.0, -0.0]]) == [[-F32.infinity(), -F32.infinity()]]
+}
+
+// This doesn't use the model, which could share a mistake with the code. The shapes are run as one
+// number, as short strips and as long ones.
+test "a filter is exactly the products of its taps, added up in order" (seed: u32) {
+  var rng = random.new(seed)
+  for columns in [1, 5, 600] {
+    var program = Program()
+    image = program.input(1, columns)
+    weights = List.filled_by(rng.between(1, 3), _ => F32(rng.between(-3, 3)) / 3.0)
+    products = weights.map(weight => program.multiply(program.constant(weight), image))
+    var sum = products[0]
+    for product in products[1..] { sum = program.add(sum, product) }
+    program.output(sum)
+    taps = weights.map(weight => Tap { down: 0, right: 0, weight })
+    program.output(program.emit(:filter(image, taps)))
+
+    results = model.bits(fusion.run(fusion.fuse(program), samples.odd_inputs(edit rng, program)))
+    expect results[0] == results[1]
+  }
 }
 
 test "a sum doesn't lose faint pixels after a bright one" {
