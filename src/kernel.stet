@@ -80,6 +80,9 @@ pub data Kernel {
   tallies: List<Tally> = [],
 }
 
+// What a filter adds its taps to. Unlike 0, it leaves every number as it is, including -0.
+pub const filter_start = F32(-0.0)
+
 // A loop with fewer would be over before anything that it fetched arrived.
 const fewest_pixels_to_fetch = 512
 
@@ -147,7 +150,7 @@ fn number_from(expression: Expression, number_in: fn(Place) -> F32) -> F32? {
   match expression {
     :load(array) | :crop(array, _) if array.shape == scalar => number_in(array.place)
     :filter(array, taps) if array.shape == scalar => {
-      var sum = F32(0)
+      var sum = filter_start
       for tap in taps { sum += tap.weight * number_in(array.place) }
       sum
     }

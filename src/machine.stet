@@ -1,7 +1,7 @@
 // Runs a kernel a strip of pixels at a time. The accumulator holds one strip, in vector registers.
 
 import ./bytecode { Shape, Total }
-import ./kernel { Kernel, Operator, Source }
+import ./kernel { Kernel, Operator, Source, filter_start }
 import ./sums { Part }
 
 const lanes = 16
@@ -90,7 +90,7 @@ simd fn run_strips<n>(
           (source, pixels) = (kernel.sources[index], sources[index])
           if column + width <= shape.columns
               and source.taps.all(tap => 0 <= column + tap.right <= shape.columns - width) {
-            update(edit held, (_, _) => 0.0)
+            update(edit held, (_, _) => filter_start)
             for tap in source.taps {
               start_of_row = (row + tap.down).clamp(0, shape.rows - 1) * shape.columns
               neighbors = pixels[start_of_row + column + tap.right..][..width]
@@ -289,7 +289,7 @@ fn gather(source: Source, pixels: [F32], shape: Shape, strip: Strip, edit out: [
 }
 
 fn filter(source: Source, pixels: [F32], shape: Shape, strip: Strip, edit out: [F32]) {
-  out.fill(0.0)
+  out.fill(filter_start)
   strip.each_row(shape, part => {
     for tap in source.taps {
       row = pixels.chunk((part.row + tap.down).clamp(0, shape.rows - 1), shape.columns)

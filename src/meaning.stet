@@ -216,7 +216,7 @@ pub spec fn Image.cropped(self, window: Window, shape: Shape, at: Int) -> F32 {
 pub spec fn Image.filtered(self, taps: [Tap], shape: Shape, at: Int) -> F32 {
   opaque
 
-  tap = taps.last() else return 0.0
+  tap = taps.last() else return -0.0  // Adding to -0 changes no number.
   neighbor = @nearest(at / shape.columns + tap.down, at % shape.columns + tap.right)
   @filtered(taps[..taps.size - 1], shape, at) + tap.weight * neighbor
 }

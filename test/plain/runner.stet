@@ -111,7 +111,7 @@ fn evaluate(
       out.copy_from(row[window.left + strip.column..][..width])
     })
     :filter(array, taps) => memory.with_pixels(array.place, pixels => {
-      out.fill(0.0)
+      out.fill(-0.0)
       for tap in taps {
         row = row_of(pixels, array.shape, (strip.row + tap.down).clamp(0, array.shape.rows - 1))
         add_tap(row, strip.column + tap.right, tap.weight, edit out)
