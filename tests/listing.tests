@@ -59,3 +59,9 @@ test "an input that's also an output is copied to a buffer" {
     out0 is b0, 2x3
     """
 }
+
+test "a constant of -0 is listed with its sign" {
+  var program = Program()
+  program.output(program.divide(program.input(2, 3), program.constant(-0.0)))
+  expect fusion.listing(fusion.fuse(program)).lines().has("  r1 = -0")
+}
