@@ -1,4 +1,5 @@
 import fusion { Program, Shape, Tap, Window }
+import ./model
 
 test "an unfused plan has a loop and a buffer for each step" {
   var program = Program()
@@ -64,4 +65,25 @@ test "a constant of -0 is listed with its sign" {
   var program = Program()
   program.output(program.divide(program.input(2, 3), program.constant(-0.0)))
   expect fusion.listing(fusion.fuse(program)).lines().has("  r1 = -0")
+}
+
+fn read_number(word: Str) -> F32? {
+  match word {
+    "NaN" => F32.nan()
+    "Infinity" => F32.infinity()
+    "-Infinity" => -F32.infinity()
+    else => word.to_f32()
+  }
+}
+
+test "every constant and weight reads back from the listing exactly" (drawn: F32) {
+  for number in [drawn, -drawn, 0.0 * drawn] {
+    var program = Program()
+    taps = [Tap { down: 0, right: 0, weight: number }]
+    program.output(program.emit(:filter(program.constant(number), taps)))
+
+    text = fusion.listing(fusion.fuse(program))
+    listed = text.lines()[2].words().filter_map(read_number)
+    expect model.bits([listed]) == model.bits([[number, number]])
+  }
 }
