@@ -1,5 +1,6 @@
 // Prints a plan as pseudocode.
 
+import ./bytecode { Tap }
 import ./loop_code { Array, Expression, Statement }
 import ./plan { Plan }
 
@@ -39,12 +40,15 @@ fn expression_text(expression: Expression) -> Text {
       pixel_text(array, row, column)
     }
     :crop(array, window) => neighbor_text(array, window.top, window.left)
-    :filter(array, taps) =>
-      taps.map(tap => "{tap.weight} * {neighbor_text(array, tap.down, tap.right)}").join(" + ")
+    :filter(array, taps) => taps.map(tap => tap_text(array, tap)).join(" + ")
     :unary(operator, a) => "{operator.name}(r{a})"
     :binary(operator, a, b) => "{operator.name}(r{a}, r{b})"
     :select(mask, a, b) => "select(r{mask}, r{a}, r{b})"
   }
+}
+
+fn tap_text(array: Array, tap: Tap) -> Text {
+  "{number_text(tap.weight)} * {neighbor_text(array, tap.down, tap.right)}"
 }
 
 fn neighbor_text(array: Array, down: Int, right: Int) -> Text {
@@ -59,6 +63,11 @@ fn pixel_text(array: Array, row: Str, column: Str) -> Text {
   match array.place {
     :input(index) => "in{index}[{row}, {column}]"
     :buffer(index) => "b{index}[{row}, {column}]"
-    :constant(number) => "{number}"
+    :constant(number) => number_text(number)
   }
+}
+
+// Stet prints both zeros as 0, but they can give different results.
+fn number_text(number: F32) -> Text {
+  if number.bits() == F32(-0.0).bits() { "-0" } else { "{number}" }
 }
