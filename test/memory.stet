@@ -22,6 +22,17 @@ fn shrinking(rows: Size) -> Program {
   p
 }
 
+// Counts the pixels below each level. That's one loop, which stores nothing but its totals.
+fn histogram(rows: Size, levels: Size) -> Program {
+  var p = Program()
+  image = p.add(p.input(rows, 1), p.input(1, columns))
+  for level in 0..levels {
+    p.output(p.sum(p.emit(:binary(:less, image, p.constant(F32(level))))))
+  }
+
+  p
+}
+
 fn process_peak() -> Int {
   :ok(_, _, bytes) = Process.resource_usage() else panic("a process can read its own usage")
   bytes
@@ -30,8 +41,14 @@ fn process_peak() -> Int {
 fn main() {
   at_rest = process_peak()
 
-  // A process's peak never falls, so the second plan needs more than the first.
-  for plan in [fusion.unfused(shrinking(2048)), fusion.fuse(shrinking(4096))] {
+  // A process's peak never falls, so each plan needs more than the one before.
+  plans = [
+    fusion.fuse(histogram(8192, 1024)),
+    fusion.unfused(shrinking(2048)),
+    fusion.fuse(shrinking(4096)),
+  ]
+
+  for plan in plans {
     _ = fusion.run(plan, plan.inputs.map(shape => List.filled(shape.pixels(), F32(1))))
     (used, reported) = (process_peak() - at_rest, plan.after.peak_bytes)
     if (used - reported).abs() > allowance {
