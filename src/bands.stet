@@ -8,13 +8,29 @@ import ./machine { Band, Subtotal }
 // runs on one core.
 pub const most_parallel_targets = 4
 
+// In pixels.
+pub type BandSize = Size where it > 0
+
+// Each band's subtotals are kept until its loop ends. This many take 4 MB.
+const most_subtotals = 1 << 17
+
+// This many keep the cores busy, so they're allowed however many totals a kernel has.
+const enough_bands = 64
+
+// Whether the subtotals stay within a limit that doesn't depend on the size of the image.
+pub spec fn has_few_subtotals(kernel: Kernel, band_size: BandSize) -> Bool {
+  count = kernel.shape.pixels().ceil_div(band_size)
+  count <= enough_bands or count * max(kernel.tallies.size, 1) <= most_subtotals
+}
+
 // Takes the pixels of each of the kernel's sources and targets, and returns each band's subtotals.
 pub fn run(
   kernel: Kernel,
-  band_size: Size,
+  band_size: BandSize,
   sources: [[F32]],
   edit targets: [List<F32>],
 ) -> List<List<Subtotal>> {
+  proved require has_few_subtotals(kernel, band_size)
   claim every at in 0..targets.size { targets[at].size == (old targets)[at].size }
 
   count = kernel.shape.pixels().ceil_div(band_size)

@@ -1,6 +1,6 @@
 // Runs a plan's loop code in the plan's buffers.
 
-import ./bands
+import ./bands { BandSize }
 import ./buffers { Buffer }
 import ./bytecode { Shape, Total, bytes_per_pixel }
 import ./kernel { Kernel }
@@ -25,7 +25,7 @@ pub BadInputs is Shown {
 }
 
 // A loop is cut into bands of about `band_size` pixels. That never changes a result.
-pub fn run(plan: Plan, inputs: [List<F32>], band_size: Size = 1 << 14) -> List<List<F32>>
+pub fn run(plan: Plan, inputs: [List<F32>], band_size: BandSize = 1 << 14) -> List<List<F32>>
     fails BadInputs {
   claim succeeds
     == (inputs.map(input => Int(input.size)) == plan.inputs.map(shape => shape.pixels()))
@@ -92,7 +92,7 @@ spec fn has_not_grown(now: [List<F32>], before: [List<F32>]) -> Bool {
   now.size == before.size and every at in 0..now.size { now[at].size <= before[at].size }
 }
 
-type Runner { inputs: [List<F32>], buffers: List<List<F32>>, band_size: Size }
+type Runner { inputs: [List<F32>], buffers: List<List<F32>>, band_size: BandSize }
   claim every method { has_not_grown(@buffers, old @buffers) }
 
 fn Runner.pixels(self, place: Place) -> [F32] {
@@ -164,7 +164,9 @@ fn combine(total: Total, subtotals: [Subtotal]) -> F32? {
 }
 
 // Returns each band's subtotals.
-fn Runner.run_bands(edit self, compiled: Kernel, band_size: Size) -> List<List<Subtotal>> {
+fn Runner.run_bands(edit self, compiled: Kernel, band_size: BandSize) -> List<List<Subtotal>> {
+  proved require bands.has_few_subtotals(compiled, band_size)
+
   var targets = compiled.targets.map(target => @buffers[target.buffer].take())
   sources = compiled.sources.map(source => @pixels(source.place))
   subtotals = bands.run(compiled, band_size, sources, edit targets)
