@@ -23,6 +23,18 @@ pub spec fn has_few_subtotals(kernel: Kernel, band_size: BandSize) -> Bool {
   count <= enough_bands or count * max(kernel.tallies.size, 1) <= most_subtotals
 }
 
+// Returns `usual`, unless the kernel has too many totals for that, or totals each row.
+pub fn size_for(kernel: Kernel, usual: BandSize) -> BandSize {
+  claim has_few_subtotals(kernel, result)
+
+  most_bands = max(enough_bands, most_subtotals / max(kernel.tallies.size, 1))
+  var size = kernel.shape.pixels().ceil_div(most_bands).round_up(usual)
+  has_row_totals = kernel.tallies.any(tally => tally.target is not none)
+  if has_row_totals { size = size.round_up(kernel.shape.columns) }
+  prove kernel.shape.pixels().ceil_div(size) <= most_bands
+  size
+}
+
 // Takes the pixels of each of the kernel's sources and targets, and returns each band's subtotals.
 pub fn run(
   kernel: Kernel,

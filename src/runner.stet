@@ -24,7 +24,7 @@ pub BadInputs is Shown {
   }
 }
 
-// A loop is cut into bands of about `band_size` pixels. That never changes a result.
+// A loop is cut into bands of `band_size` pixels or more. That never changes a result.
 pub fn run(plan: Plan, inputs: [List<F32>], band_size: BandSize = 1 << 14) -> List<List<F32>>
     fails BadInputs {
   claim succeeds
@@ -132,9 +132,7 @@ fn Runner.run_in_order(edit self, take compiled: Kernel) {
 }
 
 fn Runner.run_in_bands(edit self, code: Loop, compiled: Kernel) {
-  has_row_totals = compiled.tallies.any(tally => tally.target is not none)
-  band_size = if has_row_totals { @band_size.round_up(code.shape.columns) } else { @band_size }
-  by_band = @run_bands(compiled, band_size)
+  by_band = @run_bands(compiled, bands.size_for(compiled, @band_size))
 
   var unsettled = Set<Size>()
   for at, tally in compiled.tallies {

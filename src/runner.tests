@@ -71,6 +71,18 @@ test "or has several such sums" {
   expect is_faithful(program, [delicate_pixels()], 256)
 }
 
+test "a loop with so many totals that its bands have to grow gives each of them" {
+  var program = Program()
+  image = program.input(200, 3)
+  for at in 0..500 {
+    program.output(program.emit(:total(Total.all[at % 3], :whole_image, image)))
+  }
+
+  if each(true, false) { program.output(program.sum(image, :each_row)) }
+  program.output(program.add(image, image))
+  expect is_faithful(program, [delicate_pixels()], each(1, 2))
+}
+
 test "a loop with many results gives each of them" (seed: u32) {
   var rng = random.new(seed)
   var program = samples.program(edit rng, Shape { rows: 4, columns: 5 }, rng.below(80))
