@@ -43,7 +43,7 @@ fn main() {
 
   // A process's peak never falls, so each plan needs more than the one before.
   plans = [
-    fusion.fuse(histogram(8192, 1024)),
+    fusion.fuse(histogram(4096, 1024)),
     fusion.unfused(shrinking(2048)),
     fusion.fuse(shrinking(4096)),
   ]
