@@ -93,6 +93,38 @@ pub spec fn Instruction.reads(self, operand: Value) -> Bool {
   }
 }
 
+// Whether the instruction can give a result of this shape, from arrays of those shapes.
+spec fn Instruction.gives(self, shape: Shape, shapes: [Shape]) -> Bool {
+  match self {
+    :input(declared) => shape == declared
+    :constant(_) => shape.rows == 1 and shape.columns == 1
+    :unary(_, a) => shapes.get(Int(a)) == shape
+    :filter(a, taps) => shapes.get(Int(a)) == shape and taps.size > 0
+    :binary(_, a, b) => fill(shape, [a, b, b], shapes)
+    :select(a, b, c) => fill(shape, [a, b, c], shapes)
+    :total(_, span, a) => shapes.get(Int(a)) is some(image)
+      and shape.columns == 1
+      and shape.rows == if span is :each_row { image.rows } else { 1 }
+    :crop(a, window) => shapes.get(Int(a)) is some(image)
+      and shape == window.shape
+      and window.top + shape.rows <= image.rows
+      and window.left + shape.columns <= image.columns
+  }
+}
+
+// Whether the operands make this shape, once their single rows and columns are repeated.
+spec fn fill(shape: Shape, operands: [Value; 3], shapes: [Shape]) -> Bool {
+  shapes.get(Int(operands[0])) is some(a)
+    and shapes.get(Int(operands[1])) is some(b)
+    and shapes.get(Int(operands[2])) is some(c)
+    and fill_extent(shape.rows, [a.rows, b.rows, c.rows])
+    and fill_extent(shape.columns, [a.columns, b.columns, c.columns])
+}
+
+spec fn fill_extent(extent: Extent, operands: [Extent; 3]) -> Bool {
+  operands.has(extent) and operands.all(operand => operand == extent or operand == 1)
+}
+
 // Each instruction is checked as it's added, so every Program can be planned.
 pub type Program {
   pub readonly instructions: List<Instruction> = [],
@@ -111,6 +143,11 @@ pub type Program {
     every operand: Value {
       if instruction.reads(operand) { Int(operand) < at }
     }
+  }
+
+  // Each result has the right shape, and its operands and its window fit.
+  claim every at, instruction in @instructions {
+    instruction.gives(@shapes.items[at], @shapes.items)
   }
 
   // The inputs are listed in the order that they were declared.
@@ -150,6 +187,11 @@ pub fn Program.emit(edit self, take instruction: Instruction) -> Value fails Bad
   claim if succeeds {
     Int(result) == old @instructions.size
       and identical(@instructions, old @instructions + [instruction])
+  }
+
+  // One that makes sense is only refused for its size.
+  claim every shape: Shape {
+    if instruction.gives(shape, old @shapes.items) { succeeds or fails :too_many_bytes }
   }
 
   var bytes = i128(@bytes_touched)
