@@ -162,6 +162,13 @@ pub type Program {
       and input_count(@instructions[..Int(input)]) == index
   }
 
+  // No result is an output twice.
+  claim every at, output in @outputs {
+    Int(output) < @instructions.size
+      and @output_set.has(output)
+      and every earlier in 0..at { @outputs[earlier] != output }
+  }
+
   // Whatever is refused leaves the program as it was.
   claim every method {
     if fails { identical(self, old self) }
@@ -211,6 +218,20 @@ pub fn Program.emit(edit self, take instruction: Instruction) -> Value fails Bad
 
 // Makes a value the program's next output.
 pub fn Program.output(edit self, value: Value) fails BadInstruction {
+  // The new output is that value or a copy of it, and the earlier ones stay as they are.
+  claim if succeeds {
+    @outputs.last() is some(added)
+      and @outputs == old @outputs + [added]
+      and if added == value {
+        identical(@instructions, old @instructions)
+      } else {
+        Int(added) == old @instructions.size
+          and identical(@instructions, old @instructions + [:unary(:identity, value)])
+      }
+  }
+
+  claim if Int(value) < old @instructions.size { succeeds or fails :too_many_bytes }
+
   @check_known(value)
 
   // Each output gets a buffer of its own, so anything that wouldn't have one is copied.

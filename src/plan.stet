@@ -37,6 +37,11 @@ pub type Plan {
     buffer.bytes > 0 and 0 <= buffer.first_loop <= buffer.last_loop < @loops.size
   }
 
+  // No two outputs share a buffer.
+  claim every at, output in @outputs {
+    every earlier in 0..at { @outputs[earlier].buffer != output.buffer }
+  }
+
 // Whether running the loops leaves each of the program's outputs in its buffer, bit for bit,
 // whatever the inputs are, and whatever the buffers held when they were allocated.
 pub spec fn computes(
