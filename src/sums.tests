@@ -82,6 +82,13 @@ test "and for a part's own sum being off in the other direction" {
   cross_tie(sign, up, bright => [part_of(bright + down)])
 }
 
+test "and for rounding once more as each part is added" {
+  // In order, each half of a gap is lost. Three of them together round up to two gaps.
+  faint = List.filled(150, gap / 2.0)
+  parts = faint.chunks(3).map(three => part_of(three))
+  cross_tie(each(F32(1), -1.0), faint, bright => [part_of(bright)] + parts)
+}
+
 test "the bound is as wide for a negative sum as for a positive one" {
   for offset in 0..400 {
     sums = [16777216.0, 16777218.0 + F64(offset) * F64(gap)]
