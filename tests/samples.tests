@@ -63,14 +63,22 @@ fn random_instruction(edit rng: Rng, program: Program, image: Shape, reach: Int)
 }
 
 fn tap(edit rng: Rng) -> Tap {
-  Tap { down: i32(rng.between(-2, 2)), right: i32(rng.between(-5, 5)), weight: number(edit rng) }
+  Tap { down: offset(edit rng, 2), right: offset(edit rng, 5), weight: number(edit rng) }
+}
+
+fn offset(edit rng: Rng, usual_reach: Int) -> i32 {
+  if rng.chance(0.9) { return i32(rng.between(-usual_reach, usual_reach)) }
+  pick(edit rng, [i32.min_value(), i32(rng.between(-600, 600)), i32.max_value()])
 }
 
 fn window(edit rng: Rng, image: Shape) -> Window {
-  shape = Shape { rows: max(1, image.rows - rng.below(2)), columns: max(1, image.columns - 1) }
+  shape = Shape { rows: part_of(edit rng, image.rows), columns: part_of(edit rng, image.columns) }
   top = rng.between(0, image.rows - shape.rows)
   Window { top, left: rng.between(0, image.columns - shape.columns), shape }
 }
+
+// A window that has all of the rows or just one can be combined with its own image.
+fn part_of(edit rng: Rng, extent: Int) -> Int { pick(edit rng, [extent, max(1, extent - 1), 1]) }
 
 fn number(edit rng: Rng) -> F32 { F32(rng.between(-20, 200)) / 8.0 }
 
