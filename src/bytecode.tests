@@ -54,6 +54,7 @@ test "a refused instruction leaves the program as it was" {
 
   expect program.add(image, foreign) fails :unknown_value(1)
   expect program.output(foreign) fails :unknown_value(1)
+  expect program.mean(foreign) fails :unknown_value(1)
   expect program.emit(:filter(image, [])) fails :no_taps
   expect program.add(image, image) fails :too_many_bytes
   expect program == before

@@ -15,6 +15,13 @@ test "a loop with many results that share little is run four results at a time" 
   expect targets_by_pass(program, frames + sums) == [4, 4, 2]
 }
 
+test "the totals of rows count as results" {
+  var program = Program()
+  flat = program.input(9, 9)
+  sums = List.filled_by(6, _ => program.sum(program.divide(program.input(9, 9), flat), :each_row))
+  expect targets_by_pass(program, sums) == [4, 2]
+}
+
 test "but not if each pass would repeat most of the work" {
   var program = Program()
   var common = program.input(9, 9)

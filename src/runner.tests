@@ -71,6 +71,20 @@ test "or has several such sums" {
   expect is_faithful(program, [delicate_pixels()], 256)
 }
 
+test "a total isn't lost if it follows results that exactly fill their passes" {
+  var program = Program()
+  image = program.input(2, 300)
+  for at in 0..8 {
+    program.output(program.add(image, program.constant(F32(at))))
+  }
+
+  program.output(program.sum(program.multiply(image, image)))
+
+  code = fusion.fuse(program).loops[0]
+  expect passes.split(code, _ => 1.0, 9).map(pass => pass.targets.size) == [4, 4]
+  expect is_faithful(program, [delicate_pixels()], 256)
+}
+
 test "a loop with so many totals that its bands have to grow gives each of them" {
   var program = Program()
   image = program.input(200, 3)

@@ -61,6 +61,26 @@ test "an input that's also an output is copied to a buffer" {
     """
 }
 
+test "each output, operator and total is listed as itself" {
+  var program = Program()
+  window = Window { top: 2, left: 1, shape: Shape { rows: 2, columns: 3 } }
+  root = program.emit(:unary(:sqrt, program.emit(:crop(program.input(4, 4), window))))
+  brightest = program.emit(:total(:max, :each_row, root))
+  program.output(program.emit(:total(:min, :whole_image, root)))
+  program.output(brightest)
+  expect fusion.listing(fusion.fuse(program)) == """
+    allocate b0, 8 bytes
+    allocate b1, 4 bytes
+    for y, x in 2x3
+      r0 = in0[y+2, x+1]
+      r1 = sqrt(r0)
+      b0[y, 0] = max of r1 over x
+      b1[0, 0] = min of r1 over y, x
+    out0 is b1, 1x1
+    out1 is b0, 2x1
+    """
+}
+
 test "a constant of -0 is listed with its sign" {
   var program = Program()
   program.output(program.divide(program.input(2, 3), program.constant(-0.0)))
