@@ -94,11 +94,15 @@ in that way, on all cores, and `fusion.unfused` gives the plan with one loop for
   traffic is what the loop code reads and writes, counted as [NOTES.md](NOTES.md) says.
 - So is `plan.before`, for just the steps that an output needs, each with its own loop and array.
 - `allocations()` lists each buffer once, before its first loop. `releases()` lists each once, after
-  its last, and leaves out the outputs.
+  its last, and leaves out the outputs. No two outputs share a buffer.
 - `run` refuses inputs only if their number or a size is wrong, and then always. As it starts each
-  loop, its buffers have no more pixels than the reported peak allows.
-- `emit` and `output` leave the program as it was if they fail, and no instruction depends on itself
-  or on a later one.
+  loop, its buffers have no more pixels than the reported peak allows. The number of partial totals
+  that it keeps has a limit that doesn't depend on the size of the image.
+- `emit` gives each result the right shape, and refuses shapes and windows that don't fit. It
+  refuses a valid instruction only as `too_many_bytes`, and where that limit falls is only tested.
+- `output` adds the value that it's given, or a copy of it.
+- A call that's refused leaves the program as it was, and no instruction depends on itself or on a
+  later one.
 
 **Checked on every call,** by checks that are proved to let no violation through. `fuse` and
 `unfused` panic instead of returning a plan that breaks one of these:
@@ -117,16 +121,14 @@ in that way, on all cores, and `fusion.unfused` gives the plan with one loop for
 
 **Only tested,** mostly on random programs:
 - Those checks never fail, and nothing else panics or runs forever.
-- `emit` gives each result the right shape, and refuses shapes and windows that don't fit. The
-  proofs take those shapes as given, so that's also what keeps a read inside its array.
+- The shorthands, such as `mean` and `shift`, add the right instructions.
 - `run` gives the same pixels as a plain model of the bytecode, and as src/meaning.stet, however a
   loop is shared among cores.
 - That includes sums, which it adds up in any order when a bound on the rounding shows that the
   order can't matter. The bound is tried on sums whose roundings all go the same way.
 - The memory that a run really takes is close to the reported peak, which
   [test/memory.stet](test/memory.stet) measures.
-- No two outputs share a buffer, a fused plan has no step that isn't needed, and no statement reads
-  the register that it sets.
+- A fused plan has no step that isn't needed, and no statement reads the register that it sets.
 - Merging makes exactly the same choices as its plain version, which is kept in tests/.
 - How much gets fused. Merging is greedy, so a plan isn't always the best one possible.
 - The listing.
@@ -142,12 +144,17 @@ other averages each pixel without its outliers.
 | Build and fuse for 3,000 exposures | 110 ms | 65 ms |
 | Build, fuse and run for 16 | 290 ms | 85 ms |
 
-- Running is mostly limited by memory. It can take up to twice as long when the system is slow to
-  supply new pages, and takes about four times as long on one core.
-- Apart from the inputs, the memory that was measured is within 20 MB of the reported peak.
-- Planning takes under a second for a million steps. It's still quadratic when many arrays are each
-  read far apart, but takes only 0.2 seconds for 10,000 such exposures.
+- Running is mostly limited by memory. It can take two to four times as long when the system is busy
+  or slow to supply new pages, and takes about four times as long on one core.
+- Apart from the inputs, those jobs take within 20 MB of the reported peak, and so does a histogram
+  of 4,096 levels. A register takes up to 1 KB on each core, so a loop that has 10,000 results in
+  use at once takes 35 MB more than its peak.
+- Planning takes under a second and about 550 MB for a million steps, if each result is used soon
+  after it's computed. It's quadratic or worse when many arrays are each read far apart. For 10,000
+  exposures that are each read twice, that's from 0.2 to 7 seconds, and the slowest random program
+  of 20,000 steps that was tried took 17.
 - About one sum in a hundred is too close to call, as are most that cancel to nearly 0. Each is added
-  up again on one core, which takes about 10 ms for an image of that size.
+  up again on one core, which takes about 10 ms for an image of that size. It's more likely in a loop
+  with hundreds of totals, whose pixels are shared out in larger parts.
 
 [bench/unusual.stet](bench/unusual.stet) times tiny programs and odd shapes.

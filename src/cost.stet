@@ -7,7 +7,7 @@ pub data Cost {
   loops: Size,
 
   // Each loop reads an array once, however many of its steps use it, and writes each result that it
-  // stores once. A crop reads just its window.
+  // stores once. Crops are counted apart from that, each as its window.
   traffic_bytes: Int,
 
   // The most that the plan's buffers hold at once. That includes the outputs, and not the inputs.

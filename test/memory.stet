@@ -1,4 +1,6 @@
 // Compares the peak that a plan reports with the memory that running it really takes.
+//
+// Run it by `stet test --scripts`. Under `stet run`, the process starts with too high a peak.
 
 import fusion { Program, Shape, Window }
 import unix { Process }
