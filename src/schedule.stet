@@ -44,6 +44,7 @@ pub fn needed_steps(program: Program) -> List<Value> {
       steps.has(step) == (Int(step) >= at and is_needed_step(program, step))
     }
 
+    invariant every index in 1..steps.size { steps[index] < steps[index - 1] }
     invariant every operand: Value {
       if is_needed.get(operand) is some(is_marked) {
         is_marked
