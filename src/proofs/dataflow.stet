@@ -352,6 +352,7 @@ proof fn one_line(trace: Trace, scene: Scene, line: Int) {
     if trace.memory.written_at[buffer] == line {
       writes_its_buffer(trace, scene, line, buffer)
     } else {
+      // A line changes no buffer but the one that it writes.
       leaves_other_buffers(trace, scene, line, buffer)
     }
   }
