@@ -97,3 +97,24 @@ test "the bound is as wide for a negative sum as for a positive one" {
       == settle(parts).map(sum => -sum)
   }
 }
+
+test "the bound allows for a magnitude that's short of a power of two" {
+  pixels =
+    [F32(16777216), 1.0, -110.0 * gap] + List.filled_by(150, at => [F32(1), 1.5, 0.5][at % 3] * gap)
+  expect in_order(pixels) == 16777216.0
+
+  // This is their sum with the last two of each three swapped.
+  sum = 16777217.0 + 90.0 * F64(gap)
+  expect settle([Part { count: 153, sum, magnitude: 16777215.0 }]) is none
+}
+
+test "and for any that's a few millionths short, wherever the sum is near a tie" {
+  down = List.filled_by(150, at => [F32(1), 1.5, 0.5][at % 3] * gap)
+  up = List.filled_by(150, at => [F32(1), 0.5, 1.5][at % 3] * gap)
+  (sign, shortfall) = (each(F32(1), -1.0), each(1e-7, 1e-6, 5e-6))
+  (faint, reordered) = each((down, up), (up, down))
+  cross_tie(sign, faint, bright => {
+    part = part_of(bright + reordered)
+    [Part { ..part, magnitude: part.magnitude * (1.0 - shortfall) }]
+  })
+}
