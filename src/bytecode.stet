@@ -84,6 +84,19 @@ pub fn Instruction.each_operand<E>(self, visit: fn(Value) fails E) fails E {
   }
 }
 
+// Returns the same operation on other operands.
+pub fn Instruction.with_operands(self, replacement: fn(Value) -> Value) -> Instruction {
+  match self {
+    :input(_) | :constant(_) => self
+    :unary(operator, a) => :unary(operator, replacement(a))
+    :binary(operator, a, b) => :binary(operator, replacement(a), replacement(b))
+    :select(mask, a, b) => :select(replacement(mask), replacement(a), replacement(b))
+    :total(total, span, a) => :total(total, span, replacement(a))
+    :filter(a, taps) => :filter(replacement(a), taps)
+    :crop(a, window) => :crop(replacement(a), window)
+  }
+}
+
 pub spec fn Instruction.reads(self, operand: Value) -> Bool {
   match self {
     :input(_) | :constant(_) => false

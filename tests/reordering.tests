@@ -1,7 +1,14 @@
 // How much memory a stack needs, whatever order it's written in.
 
-import fusion { Cost, Program }
-import ../bench/staged { Stack }
+import fusion { Cost, Program, Shape }
+import random
+import ../bench/shuffling { shuffled }
+import ../bench/staged { Product, Stack }
+import ../src/buffers
+import ../src/merging
+import ./jobs
+import ./model
+import ./samples
 
 const image = 4096 * 4096 * 4
 
@@ -13,4 +20,73 @@ test "a stack that's written a stage at a time doesn't need an image for every e
     == Cost { loops: 6_999, traffic_bytes: 939_322_785_408, peak_bytes: 67_175_976_864 }
   expect plan.after.peak_bytes / image <= 4
   expect peak_images(Stack { exposures: 1_000 }.by_exposure()) == 3
+}
+
+// The peak with no reordering, beyond what merging does.
+fn peak_as_written(program: Program) -> Int {
+  merged = merging.merge_steps(program).0
+  buffers.peak_bytes(buffers.with_reuse(program, merged).buffers, merged.loops.size)
+}
+
+test "nor does one in any other order, or with more outputs" (seed: u32) {
+  var rng = random.new(seed)
+  for (product, most) in [
+    (Product.sum, 4),
+    (:means_and_sum, 4),
+    (:sum_and_squares, 5),
+    (:masked_average, 5),
+  ] {
+    program = Stack { exposures: 200, product }.by_stage()
+    expect peak_images(program) <= most and peak_images(shuffled(edit rng, program)) <= most
+  }
+}
+
+test "any stacking job needs at most an image more than it does one exposure at a time" {
+  set_time_limit(120s)
+  var misses = List<(Int, Int)>()
+  for seed in 0..600 {
+    var rng = random.new(seed)
+    program = jobs.program(edit rng, Shape { rows: 4096, columns: 4096 }, rng.between(2, 30))
+    excess = peak_images(shuffled(edit rng, program)) - peak_as_written(program) / image
+    if excess > 1 { misses.push((seed, excess)) }
+  }
+
+  expect misses == []
+}
+
+test "exposures that are added in pairs need an image for each level of the tree" {
+  expect peak_images(Stack { exposures: 256, product: :sum_in_pairs }.by_stage()) <= 10
+}
+
+test "exposures that all wait for the last one's mean still need an image each" {
+  expect 200 <= peak_images(Stack { exposures: 200, level: :above_average }.by_stage()) <= 201
+}
+
+test "no order changes the order of a stack's additions" (seed: u32) {
+  var rng = random.new(seed)
+  stack = Stack { exposures: 4, rows: 1, columns: 2 }
+  inputs: List<List<F32>> = [
+    [0.0, 0.0],
+    [1.0, 1.0],
+    [1e8, -1e8],
+    [1.0, -1.0],
+    [-1e8, 1e8],
+    [3.0, 7.0],
+  ]
+  for program in [stack.by_exposure(), stack.by_stage(), shuffled(edit rng, stack.by_stage())] {
+    expect fusion.run(fusion.fuse(program), inputs) == [[2.0, 2.0]]
+  }
+}
+
+test "a job in any order keeps its steps, its pixels and its cost as written" (seed: u32) {
+  var rng = random.new(seed)
+  job = jobs.program(edit rng, Shape { rows: 3, columns: 4 }, rng.between(2, 12))
+  program = shuffled(edit rng, job)
+  (fused, unfused) = (fusion.fuse(program), fusion.unfused(program))
+  expect fused.before == unfused.after
+  expect fused.loops.flat_map(code => copy code.steps).sorted()
+    == unfused.loops.map(code => code.steps[0])
+
+  inputs = samples.inputs(edit rng, job)
+  expect model.bits(fusion.run(fused, inputs)) == model.bits(model.outputs(job, inputs))
 }
