@@ -8,8 +8,8 @@ import ./src/bytecode
 import ./src/cost
 import ./src/listing as printing
 import ./src/loop_code
-import ./src/merging
 import ./src/plan as plans
+import ./src/planner
 import ./src/runner
 import ./src/schedule
 
@@ -41,13 +41,13 @@ pub type Register = loop_code.Register
 pub type Array = loop_code.Array
 pub type Place = loop_code.Place
 
-// Merges the program's steps into shared loops, and reuses dead buffers. The plan's traffic and
-// peak are never higher than the program's.
+// Merges the program's steps into shared loops, runs them in another order if that saves memory,
+// and reuses dead buffers. The plan's traffic and peak are never higher than the program's.
 pub fn fuse(program: Program) -> Plan {
   claim plans.computes(program, result.loops, result.buffers, result.outputs)
   claim baseline.is_cost_of(program, schedule.needed_steps(program), result.before)
 
-  (merged, before) = merging.merge_steps(program)
+  (merged, before) = planner.best_schedule(program)
   plans.assemble(program, merged, buffers.with_reuse(program, merged), before)
 }
 

@@ -13,12 +13,13 @@ import ./schedule { Schedule, fewest_steps_for_threads, loop_shape }
 // cubic time for a flat field that thousands of exposures read.
 const lookback = 4
 
-// Returns the merged loops, and the cost of the program as it's written. They need no more memory
-// than that.
-pub fn merge_steps(program: Program) -> (Schedule, Cost) {
-  claim baseline.is_cost_of(program, schedule.needed_steps(program), result.1)
+// The merged loops and their peak, which is no higher than that of the program as it's written.
+pub data Merged { schedule: Schedule, peak_bytes: Int, before: Cost }
 
-  steps = schedule.needed_steps(program)
+// Takes the steps that an output needs, in the program's order.
+pub fn merge_steps(program: Program, steps: [Value]) -> Merged {
+  claim baseline.is_cost_of(program, steps, result.before)
+
   var (groups, survey) = if steps.size < fewest_steps_for_threads {
     (Groups(program, steps), Survey(program, steps))
   } else {
@@ -42,7 +43,8 @@ pub fn merge_steps(program: Program) -> (Schedule, Cost) {
     _ = share_passes(edit groups, users.successors(array), generous)
   }
 
-  (groups.into_schedule(program), before)
+  peak_bytes = groups.peak_bytes()
+  Merged { schedule: groups.into_schedule(program), peak_bytes, before }
 }
 
 // What merging needs to know of the program as it's written.

@@ -8,7 +8,8 @@ import ../tests/samples
 fn merges_as_plainly(program: Program) -> Bool {
   steps = schedule.one_loop_per_step(program).loops.map(only => only[0])
   ceiling = fusion.unfused(program).before.peak_bytes
-  merge_steps(program).0.loops == plain_merging.merge_steps(program, steps, ceiling).loops
+  merge_steps(program, steps).schedule.loops
+    == plain_merging.merge_steps(program, steps, ceiling).loops
 }
 
 test "random programs get the plain version's schedule" (seed: u32) {

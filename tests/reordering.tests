@@ -4,8 +4,8 @@ import fusion { Cost, Program, Shape }
 import random
 import ../bench/shuffling { shuffled }
 import ../bench/staged { Product, Stack }
-import ../src/buffers
 import ../src/merging
+import ../src/schedule
 import ./jobs
 import ./model
 import ./samples
@@ -24,8 +24,7 @@ test "a stack that's written a stage at a time doesn't need an image for every e
 
 // The peak with no reordering, beyond what merging does.
 fn peak_as_written(program: Program) -> Int {
-  merged = merging.merge_steps(program).0
-  buffers.peak_bytes(buffers.with_reuse(program, merged).buffers, merged.loops.size)
+  merging.merge_steps(program, schedule.needed_steps(program)).peak_bytes
 }
 
 test "nor does one in any other order, or with more outputs" (seed: u32) {
@@ -89,4 +88,15 @@ test "a job in any order keeps its steps, its pixels and its cost as written" (s
 
   inputs = samples.inputs(edit rng, job)
   expect model.bits(fusion.run(fused, inputs)) == model.bits(model.outputs(job, inputs))
+}
+
+test "a program is only reordered to lower its peak" (seed: u32) {
+  var rng = random.new(seed)
+  for _ in 0..5 {
+    program = samples.program(edit rng, Shape { rows: 30, columns: 40 }, rng.below(200))
+    (plan, own) =
+      (fusion.fuse(program), merging.merge_steps(program, schedule.needed_steps(program)))
+    expect plan.after.peak_bytes < own.peak_bytes
+      or plan.loops.map(code => code.steps) == own.schedule.loops
+  }
 }

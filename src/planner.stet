@@ -1,0 +1,56 @@
+// Chooses the order to merge the steps in: the program's own, or one that holds fewer results.
+// Merging is greedy, so the only way to tell which is better is to try both.
+
+import ./baseline
+import ./bytecode { Program, Value }
+import ./cost { Cost }
+import ./merging { Merged }
+import ./reordering { Proposal, Reordered }
+import ./schedule { Schedule, needed_steps }
+
+// Returns the merged loops, and the cost of the program as it's written. They need no more memory
+// than that.
+pub fn best_schedule(program: Program) -> (Schedule, Cost) {
+  claim baseline.is_cost_of(program, needed_steps(program), result.1)
+
+  steps = needed_steps(program)
+  image_bytes = usual_bytes(program, steps)
+
+  // An image more or less is within what merging itself may change.
+  proposal = reordering.propose(program, steps, margin: image_bytes + image_bytes / 2)
+  own = merging.merge_steps(program, steps)
+  if proposal is some(promising) and is_worth_merging(promising, own, image_bytes) {
+    reordered = Reordered(program, promising.order)
+    other = merging.merge_steps(reordered.program, needed_steps(reordered.program))
+    if is_better(other, own, image_bytes) {
+      return (reordered.restore(program, other.schedule), own.before)
+    }
+  }
+
+  (own.schedule, own.before)
+}
+
+// The size of an image, which is the size of result that accounts for the most bytes.
+fn usual_bytes(program: Program, steps: [Value]) -> Int {
+  var totals = Map<Int, Int>()
+  for step in steps {
+    bytes = program.shape(step).bytes()
+    totals.get_or_insert(bytes, 0) += bytes
+  }
+
+  totals.entry_list().max_by(entry => entry.value)?.key else 0
+}
+
+// More than one exposure's own work is likely to hold.
+const many_images = 64
+
+// If the new order holds many images, it's because they're all needed later. Merging it would be
+// slow, and wouldn't do away with them.
+fn is_worth_merging(proposal: Proposal, own: Merged, image_bytes: Int) -> Bool {
+  own.peak_bytes / many_images < image_bytes or proposal.most_held < own.peak_bytes - image_bytes
+}
+
+// A few totals aren't worth the traffic that another order may add, but an image is.
+fn is_better(other: Merged, own: Merged, image_bytes: Int) -> Bool {
+  own.peak_bytes - other.peak_bytes > image_bytes / 2
+}
