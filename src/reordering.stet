@@ -1,6 +1,7 @@
 // Writes a program again, with its steps in an order that holds fewer results at once.
 
 import ./bytecode { Program, Value }
+import ./gathering { gathered }
 import ./schedule { Schedule }
 import ./sequence { Needs, depth_first, hastened, held_after }
 
@@ -18,8 +19,17 @@ pub fn propose(program: Program, steps: [Value], margin: Int) -> Proposal? {
     return none
   }
 
-  order = hastened(program, needs, depth_first(needs.operands, needs.outputs))
-  held = held_after(program, needs, order)
+  first = depth_first(needs.operands, needs.outputs)
+  once = gathered(program, needs, first, margin)
+  var order = hastened(program, needs, once else first), held = held_after(program, needs, order)
+
+  // Gathering goes by one stack's exposures, so a second round can mend what it left of another's.
+  if once is some(so_far) and gathered(program, needs, so_far, margin) is some(twice) {
+    other = hastened(program, needs, twice)
+    other_held = held_after(program, needs, other)
+    if most(other_held) < most(held) { (order, held) = (other, other_held) }
+  }
+
   if order.all(step => as_written[step] - held[step] <= margin) { return none }
   Proposal { order, most_held: most(held) }
 }
