@@ -1,29 +1,53 @@
 // Times the planning of long stacking jobs. Only a built program is fast enough to tell.
 
 import fusion { Program }
-import ../bench/staged { Stack }
+import random
+import ../bench/shuffling { shuffled }
+import ../bench/staged { Level, Product, Stack }
 
 const image_bytes = 4096 * 4096 * 4
-const limit = 2s
+
+fn time_to_plan(program: Program) -> Duration {
+  start = Clock.monotonic()
+  _ = fusion.fuse(program)
+  Clock.monotonic() - start
+}
 
 // A busy machine can slow any one attempt, so it's the best of three that counts.
-fn check(label: Str, program: Program, images: Int) {
+fn check_time(label: Str, program: Program, limit: Duration) {
   var times = List<Duration>()
   for _ in 0..3 {
-    start = Clock.monotonic()
-    peak = fusion.fuse(program).after.peak_bytes / image_bytes
-    times.push(Clock.monotonic() - start)
-    if peak > images { panic("{label} has a peak of {peak} images") }
+    times.push(time_to_plan(program))
     if times.any(time => time < limit) { return }
   }
 
-  panic("{label} took {times} to plan")
+  panic("{label} took {times} to plan, and the limit is {limit}")
+}
+
+fn check_clipped_stack(label: Str, program: Program) {
+  check_time(label, program, limit: 2s)
+  plan = fusion.fuse(program)
+  if plan.before.loops != 128_999 or plan.after.peak_bytes / image_bytes > 4 {
+    panic("{label} went from {plan.before} to {plan.after}")
+  }
+}
+
+// Six times the exposures would take 36 times as long if planning were quadratic.
+fn check_growth(level: Level, product: Product) {
+  var rng = random.new(1)
+  short = Stack { exposures: 500, level, product }.by_stage()
+  long = Stack { exposures: 3_000, level, product }.by_stage()
+  check_time("{level} and {product}, by stage", long, limit: time_to_plan(short) * 12)
+  limit = time_to_plan(shuffled(edit rng, short)) * 12
+  check_time("{level} and {product}, shuffled", shuffled(edit rng, long), limit)
 }
 
 fn main() {
+  for level in [Level.mean, :clipped_mean] {
+    for product in Product.all { check_growth(level, product) }
+  }
+
   stack = Stack { exposures: 3_000, level: :clipped_mean }
-  steps = fusion.unfused(stack.by_stage()).loops.size
-  if steps != 128_999 { panic("the clipped stack has {steps} steps") }
-  check("the clipped stack, an exposure at a time", stack.by_exposure(), images: 4)
-  check("the clipped stack, a stage at a time", stack.by_stage(), images: 4)
+  check_clipped_stack("the clipped stack by exposure", stack.by_exposure())
+  check_clipped_stack("the clipped stack by stage", stack.by_stage())
 }
