@@ -38,6 +38,9 @@ pub type Groups {
   bundling: Bundling,
   refusals: Refusals = Refusals(),
 
+  // How many more groups distant merges may pass over. After that, only neighbors are merged.
+  pub patience: Int = Int.max_value(),
+
   // These describe the latest attempt to merge.
   overlap: Overlap = Overlap {},
   stretch: Stretch = Stretch.new(),
@@ -70,6 +73,8 @@ pub fn Groups.has_one_reader(self, step: Value) -> Bool {
   @reads.readers[step].count == 1 and not @reads.readers[step].is_output
 }
 
+pub fn Groups.gave_up(self) -> Bool { @patience < 0 }
+
 pub fn Groups.peak_bytes(edit self) -> Int {
   var peak = 0
   @order.each(@steps, group => { peak = max(peak, group.during()) })
@@ -92,7 +97,9 @@ pub fn Groups.try_merge(edit self, a: Value, b: Value, budget: Budget) -> Outcom
   var first = @leader_of(a), last = @leader_of(b)
   if first == last or @shapes[Int(a)] != @shapes[Int(b)] { return :refused }
   are_neighbors = @order.groups[first].next == last or @order.groups[last].next == first
-  if not are_neighbors and @is_still_refused(first, last, budget) { return :refused }
+  if not are_neighbors and (@gave_up() or @is_still_refused(first, last, budget)) {
+    return :refused
+  }
 
   @order.unbundle(first)
   @order.unbundle(last)
@@ -236,6 +243,7 @@ fn Groups.merge_stretch(
 // Marks the stretch between two groups, and estimates each timing that it allows.
 fn Groups.survey(edit self, first: Leader, last: Leader, merged: Footprint) -> Marking {
   @stretch.gather(edit @order, @reads, first, last)
+  @patience -= @stretch.items.size
   marking = @stretch.mark(edit @order, @reads)
   if marking is not :ordered { return marking }
   @late.update(@stretch, @order, @reads, merged)

@@ -14,10 +14,11 @@ import ./schedule { Schedule, fewest_steps_for_threads, loop_shape }
 const lookback = 4
 
 // The merged loops and their peak, which is no higher than that of the program as it's written.
-pub data Merged { schedule: Schedule, peak_bytes: Int, before: Cost }
+pub data Merged { schedule: Schedule, peak_bytes: Int, before: Cost, gave_up: Bool }
 
-// Takes the steps that an output needs, in the program's order.
-pub fn merge_steps(program: Program, steps: [Value]) -> Merged {
+// Takes the steps that an output needs, in the program's order. Gives up on distant merges once
+// they have passed over more than `patience` groups in all.
+pub fn merge_steps(program: Program, steps: [Value], patience: Int = Int.max_value()) -> Merged {
   claim baseline.is_cost_of(program, steps, result.before)
 
   var (groups, survey) = if steps.size < fewest_steps_for_threads {
@@ -26,6 +27,7 @@ pub fn merge_steps(program: Program, steps: [Value]) -> Merged {
     parallel.both_complete(() => Groups(program, steps), () => Survey(program, steps))
   }
 
+  groups.patience = patience
   Survey { before, users, arrays } = survey
   ceiling = before.peak_bytes
   frugal = Budget { ceiling, allowance: 0 }
@@ -43,8 +45,8 @@ pub fn merge_steps(program: Program, steps: [Value]) -> Merged {
     _ = share_passes(edit groups, users.successors(array), generous)
   }
 
-  peak_bytes = groups.peak_bytes()
-  Merged { schedule: groups.into_schedule(program), peak_bytes, before }
+  (peak_bytes, gave_up) = (groups.peak_bytes(), groups.gave_up())
+  Merged { schedule: groups.into_schedule(program), peak_bytes, before, gave_up }
 }
 
 // What merging needs to know of the program as it's written.

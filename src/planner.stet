@@ -18,7 +18,7 @@ pub fn best_schedule(program: Program) -> (Schedule, Cost) {
 
   // An image more or less is within what merging itself may change.
   proposal = reordering.propose(program, steps, margin: image_bytes + image_bytes / 2)
-  own = merging.merge_steps(program, steps)
+  own = merging.merge_steps(program, steps, patience: patience_given(proposal))
   if proposal is some(promising) and is_worth_merging(promising, own, image_bytes) {
     reordered = Reordered(program, promising.order)
     other = merging.merge_steps(reordered.program, needed_steps(reordered.program))
@@ -41,16 +41,33 @@ fn usual_bytes(program: Program, steps: [Value]) -> Int {
   totals.entry_list().max_by(entry => entry.value)?.key else 0
 }
 
+// Enough for about a third of a second of distant merges. Only thousands of steps use that up.
+const short_patience = 4_000_000
+
+// An order that holds many results has many distant merges to try, which takes quadratic time. That
+// isn't worth waiting for if another order holds far less to begin with.
+fn patience_given(proposal: Proposal?) -> Int {
+  if proposal is some(other) and other.most_held <= other.most_held_as_written / 4 {
+    short_patience
+  } else {
+    Int.max_value()
+  }
+}
+
 // More than one exposure's own work is likely to hold.
 const many_images = 64
 
 // If the new order holds many images, it's because they're all needed later. Merging it would be
 // slow, and wouldn't do away with them.
 fn is_worth_merging(proposal: Proposal, own: Merged, image_bytes: Int) -> Bool {
-  own.peak_bytes / many_images < image_bytes or proposal.most_held < own.peak_bytes - image_bytes
+  own.gave_up
+    or own.peak_bytes / many_images < image_bytes
+    or proposal.most_held < own.peak_bytes - image_bytes
 }
 
-// A few totals aren't worth the traffic that another order may add, but an image is.
+// A few totals aren't worth the traffic that another order may add, but an image is. At the same
+// peak, a merging that was finished is better than one that wasn't.
 fn is_better(other: Merged, own: Merged, image_bytes: Int) -> Bool {
-  own.peak_bytes - other.peak_bytes > image_bytes / 2
+  saving = own.peak_bytes - other.peak_bytes
+  saving > image_bytes / 2 or (own.gave_up and saving >= 0)
 }

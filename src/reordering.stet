@@ -5,8 +5,8 @@ import ./gathering { gathered }
 import ./schedule { Schedule }
 import ./sequence { Needs, depth_first, hastened, held_after }
 
-// An order for the steps, and the most bytes that it holds between two of them.
-pub data Proposal { order: List<Int>, most_held: Int }
+// An order for the steps, with the most bytes that it and the program's own hold between two steps.
+pub data Proposal { order: List<Int>, most_held: Int, most_held_as_written: Int }
 
 // Takes the steps that an output needs. Returns none unless, after some step, the new order holds
 // more than `margin` bytes less than the program's own.
@@ -31,7 +31,7 @@ pub fn propose(program: Program, steps: [Value], margin: Int) -> Proposal? {
   }
 
   if order.all(step => as_written[step] - held[step] <= margin) { return none }
-  Proposal { order, most_held: most(held) }
+  Proposal { order, most_held: most(held), most_held_as_written: most(as_written) }
 }
 
 fn most(held: [Int]) -> Int { held.max() else 0 }

@@ -4,7 +4,9 @@ import fusion { Cost, Program, Shape }
 import random
 import ../bench/shuffling { shuffled }
 import ../bench/staged { Product, Stack }
+import ../src/buffers
 import ../src/merging
+import ../src/plan as plans
 import ../src/schedule
 import ./jobs
 import ./model
@@ -99,4 +101,18 @@ test "a program is only reordered to lower its peak" (seed: u32) {
     expect plan.after.peak_bytes < own.peak_bytes
       or plan.loops.map(code => code.steps) == own.schedule.loops
   }
+}
+
+test "merging that runs out of patience says so, and its plan is still right" (seed: u32) {
+  var rng = random.new(seed)
+  program = Stack { exposures: 20, level: :clipped_mean, rows: 3, columns: 4 }.by_stage()
+  steps = schedule.needed_steps(program)
+  expect not merging.merge_steps(program, steps).gave_up
+  hasty = merging.merge_steps(program, steps, patience: rng.below(2_000))
+  expect hasty.gave_up
+
+  buffer_plan = buffers.with_reuse(program, hasty.schedule)
+  fused = plans.assemble(program, hasty.schedule, buffer_plan, hasty.before)
+  inputs = samples.inputs(edit rng, program)
+  expect model.bits(fusion.run(fused, inputs)) == model.bits(model.outputs(program, inputs))
 }
