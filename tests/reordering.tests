@@ -24,22 +24,29 @@ test "a stack that's written a stage at a time doesn't need an image for every e
   expect peak_images(Stack { exposures: 1_000 }.by_exposure()) == 3
 }
 
+fn most_images(product: Product) -> Int {
+  match product {
+    :sum | :means_and_sum => 4
+    :sum_and_squares | :masked_average => 5
+    :sum_in_pairs => 10
+  }
+}
+
+test "nor does one with more outputs" {
+  for product in Product.all {
+    expect peak_images(Stack { exposures: 200, product }.by_stage()) <= most_images(product)
+  }
+}
+
+test "nor does one in any other order" (seed: u32, product: Product) {
+  var rng = random.new(seed)
+  program = shuffled(edit rng, Stack { exposures: 200, product }.by_stage())
+  expect peak_images(program) <= most_images(product)
+}
+
 // The peak with no reordering, beyond what merging does.
 fn peak_as_written(program: Program) -> Int {
   merging.merge_steps(program, schedule.needed_steps(program)).peak_bytes
-}
-
-test "nor does one in any other order, or with more outputs" (seed: u32) {
-  var rng = random.new(seed)
-  for (product, most) in [
-    (Product.sum, 4),
-    (:means_and_sum, 4),
-    (:sum_and_squares, 5),
-    (:masked_average, 5),
-  ] {
-    program = Stack { exposures: 200, product }.by_stage()
-    expect peak_images(program) <= most and peak_images(shuffled(edit rng, program)) <= most
-  }
 }
 
 test "any stacking job needs at most an image more than it does one exposure at a time" {
