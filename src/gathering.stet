@@ -55,10 +55,9 @@ fn Gatherer.gather(edit self, edit steps: [Int], depth: Size) {
 
   // What looked like a pile may have been a few steps within one exposure.
   bytes = steps.map(step => bytes_of(@program, step))
-  if burden(part.operands, depth_first(part.operands, by_rank), bytes)
-      >= burden(part.operands, as_given, bytes) {
-    return
-  }
+  old = Burden(part.operands, as_given, bytes)
+  new = Burden(part.operands, depth_first(part.operands, by_rank), bytes)
+  if new.total >= old.total and old.most - new.most <= @margin { return }
 
   ranked = by_rank.map(at => (ranks[at], steps[at]))
   for at, (_, step) in ranked { steps[at] = step }
@@ -115,15 +114,19 @@ fn Stack.score(self, margin: Int) -> F64 {
   if @pile() > margin { F64(@pile()) * F64(@length) } else { 0.0 }
 }
 
-// Each result's bytes, times the number of steps until it's last read.
-fn burden(operands: Graph, order: [Int], bytes: [Int]) -> F64 {
-  var counted_to = List.filled(order.size, 0), total = 0.0
-  for time, step in order {
-    counted_to[step] = time
+// The most bytes that an order holds between two steps, and their total over all its steps.
+data Burden { most: Int = 0, total: F64 = 0.0 }
+
+fn Burden.new(operands: Graph, order: [Int], bytes: [Int]) -> Burden {
+  var burden = Burden {}, is_wanted = List.filled(order.size, false), held = 0
+  for step in reverse order {
+    if is_wanted[step] { held -= bytes[step] }
     for operand in operands.successors(step) {
-      total += F64(bytes[operand]) * F64(time - replace(edit counted_to[operand], time))
+      if not replace(edit is_wanted[operand], true) { held += bytes[operand] }
     }
+
+    burden = Burden { most: max(burden.most, held), total: burden.total + F64(held) }
   }
 
-  total
+  burden
 }

@@ -49,17 +49,21 @@ fn peak_as_written(program: Program) -> Int {
   merging.merge_steps(program, schedule.needed_steps(program)).peak_bytes
 }
 
-test "any stacking job needs at most an image more than it does one exposure at a time" {
-  set_time_limit(120s)
-  var misses = List<(Int, Int)>()
-  for seed in 0..600 {
-    var rng = random.new(seed)
-    program = jobs.program(edit rng, Shape { rows: 4096, columns: 4096 }, rng.between(2, 30))
-    excess = peak_images(shuffled(edit rng, program)) - peak_as_written(program) / image
-    if excess > 1 { misses.push((seed, excess)) }
-  }
+// How many more images a drawn job needs in a random order than an exposure at a time.
+fn excess_images(seed: Int, fewest: Size, most: Size) -> Int {
+  var rng = random.new(seed)
+  program = jobs.program(edit rng, Shape { rows: 4096, columns: 4096 }, rng.between(fewest, most))
+  peak_images(shuffled(edit rng, program)) - peak_as_written(program) / image
+}
 
-  expect misses == []
+test "a drawn stacking job needs at most an image more than it does one exposure at a time" {
+  set_time_limit(120s)
+  expect List.filled_by(600, seed => seed).filter(seed => excess_images(seed, 2, 30) > 1) == []
+}
+
+// Three stacks share each exposure's weight, and a fourth takes far longer and shares nothing.
+test "a pile is cleared even if that leaves a few finished stacks waiting for a long time" {
+  expect excess_images(7472, 13, 30) <= 1
 }
 
 test "exposures that are added in pairs need an image for each level of the tree" {
