@@ -18,7 +18,12 @@ pub data Merged { schedule: Schedule, peak_bytes: Int, before: Cost, gave_up: Bo
 
 // Takes the steps that an output needs, in the program's order. Gives up on distant merges once
 // they have passed over more than `patience` groups in all.
-pub fn merge_steps(program: Program, steps: [Value], patience: Int = Int.max_value()) -> Merged {
+pub fn merge_steps(
+  program: Program,
+  steps: [Value],
+  newest_first: Bool = false,
+  patience: Int = Int.max_value(),
+) -> Merged {
   claim baseline.is_cost_of(program, steps, result.before)
 
   var (groups, survey) = if steps.size < fewest_steps_for_threads {
@@ -31,6 +36,11 @@ pub fn merge_steps(program: Program, steps: [Value], patience: Int = Int.max_val
   Survey { before, users, arrays } = survey
   ceiling = before.peak_bytes
   frugal = Budget { ceiling, allowance: 0 }
+
+  // In an order that was chosen for its peak, these merges disturb it least.
+  if newest_first {
+    for step in steps { absorb_newest(program, edit groups, step, frugal) }
+  }
 
   // A merge that does away with a temporary saves a write, a read and a buffer. The second pass
   // finds the results whose readers the first has brought together.
@@ -58,6 +68,18 @@ fn Survey.new(program: Program, steps: [Value]) -> Survey {
   before = baseline.measure(program, steps)
   users = users_by_array(program, steps)
   Survey { before, arrays: shared_arrays(program, users), users }
+}
+
+// Merges a step with the operand that was worked out last, if that does away with it.
+fn absorb_newest(program: Program, edit groups: Groups, step: Value, budget: Budget) {
+  var newest: Value? = none
+  program.instructions[step].each_operand(operand => {
+    if program.is_step(operand) { newest = max(operand, newest else operand) }
+  })
+
+  if newest is some(operand) and groups.has_one_reader(operand) {
+    _ = groups.try_merge(operand, step, budget)
+  }
 }
 
 fn absorb_temporaries(program: Program, edit groups: Groups, step: Value, budget: Budget) {

@@ -21,7 +21,8 @@ pub fn best_schedule(program: Program) -> (Schedule, Cost) {
   own = merging.merge_steps(program, steps, patience: patience_given(proposal))
   if proposal is some(promising) and is_worth_merging(promising, own, image_bytes) {
     reordered = Reordered(program, promising.order)
-    other = merging.merge_steps(reordered.program, needed_steps(reordered.program))
+    other =
+      merging.merge_steps(reordered.program, needed_steps(reordered.program), newest_first: true)
     if is_better(other, own, image_bytes) {
       return (reordered.restore(program, other.schedule), own.before)
     }

@@ -10,9 +10,14 @@ import ../src/schedule { Schedule, loop_shape }
 const lookback = 4
 
 // Merges the steps, which are in the program's order, into loops that need at most `ceiling` bytes.
-pub fn merge_steps(program: Program, steps: [Value], ceiling: Int) -> Schedule {
+pub fn merge_steps(program: Program, steps: [Value], ceiling: Int, newest_first: Bool) -> Schedule {
   var groups = Groups(program, steps)
   frugal = Budget { ceiling, allowance: 0 }
+
+  // In an order that was chosen for its peak, these merges disturb it least.
+  if newest_first {
+    for step in steps { absorb_newest(program, edit groups, step, frugal) }
+  }
 
   // A merge that does away with a temporary saves a write, a read and a buffer. The second pass
   // finds the results whose readers the first has brought together.
@@ -28,6 +33,18 @@ pub fn merge_steps(program: Program, steps: [Value], ceiling: Int) -> Schedule {
   for array in arrays { share_passes(edit groups, users.successors(array), generous) }
 
   groups.into_schedule(steps)
+}
+
+// Merges a step with the operand that was worked out last, if that does away with it.
+fn absorb_newest(program: Program, edit groups: Groups, step: Value, budget: Budget) {
+  var newest: Value? = none
+  program.instructions[step].each_operand(operand => {
+    if program.is_step(operand) { newest = max(operand, newest else operand) }
+  })
+
+  if newest is some(operand) and groups.has_one_reader(operand) {
+    _ = groups.try_merge(operand, step, budget)
+  }
 }
 
 fn absorb_temporaries(program: Program, edit groups: Groups, step: Value, budget: Budget) {
