@@ -9,6 +9,7 @@ import fusion { Program }
 import ../demo/survey
 import ./programs
 import ./stacking { Job }
+import ./staged { Stack }
 
 const megabyte = 1_000_000
 
@@ -67,6 +68,10 @@ fn main() -> u8 {
       for exposures in [1_000, 10_000] {
         time_planning("side by side", programs.side_by_side(exposures))
         time_planning("two passes", programs.two_passes(exposures))
+      }
+
+      for exposures in [3_000, 24_000] {
+        time_planning("by stage", Stack { exposures, level: :clipped_mean }.by_stage())
       }
     }
     ["fused"] => time_running(true)

@@ -1,20 +1,17 @@
 // Plans long programs of each kind, and runs large images. Only a built program uses threads and
 // vector instructions, so this is where those are compared with the plain runner.
 
-import fusion { Binary, Program, Span, Total, Unary }
+import fusion { Binary, Cost, Program, Span, Total, Unary }
 import random
 import ../bench/programs
 import ../bench/stacking { Job }
+import ../bench/staged { Stack }
 import ../demo/survey
 import ./plain/runner as plain
 
-const image_bytes = 4 * programs.side * programs.side
-
-fn check_plan(label: Str, program: Program, loops: Size, images: Int) {
+fn check_plan(label: Str, program: Program, expected: Cost) {
   cost = fusion.fuse(program).after
-  if cost.loops != loops or cost.peak_bytes / image_bytes != images {
-    panic("{label} became {cost.loops} loops, with a peak of {cost.peak_bytes} bytes")
-  }
+  if cost != expected { panic("{label} costs {cost}") }
 }
 
 fn check_pixels(label: Str, program: Program, inputs: [List<F32>]) {
@@ -67,24 +64,53 @@ const odd_pixels: List<F32> = [
   F32.nan(),
 ]
 
-fn main() {
-  check_plan("survey", survey.program(programs.side, 10_000), loops: 50_001, images: 3)
-  check_plan("chain", programs.chain(200_000), loops: 1, images: 1)
-  check_plan("filters", programs.filters(50_000), loops: 50_000, images: 2)
-  check_plan("side by side", programs.side_by_side(1_000), loops: 1, images: 1)
-  check_plan("two passes", programs.two_passes(1_000), loops: 1_002, images: 1)
-  check_plan(
-    "clipped sky",
-    stacking.program(:clipped_sky, programs.side, 3_000),
+// Each of these is written in a good order already, and reordering mustn't make it cost more.
+fn check_plans() {
+  check_plan("survey", survey.program(programs.side, 10_000), Cost {
+    loops: 50_001,
+    traffic_bytes: 4_703_317_553_440,
+    peak_bytes: 201_359_372,
+  })
+
+  check_plan("chain", programs.chain(200_000), Cost {
+    loops: 1,
+    traffic_bytes: 13_421_907_017_728,
+    peak_bytes: 67_108_864,
+  })
+
+  check_plan("filters", programs.filters(50_000), Cost {
+    loops: 50_000,
+    traffic_bytes: 10_066_262_491_136,
+    peak_bytes: 134_217_728,
+  })
+
+  check_plan("side by side", programs.side_by_side(1_000), Cost {
+    loops: 1,
+    traffic_bytes: 67_310_190_592,
+    peak_bytes: 67_108_864,
+  })
+
+  check_plan("two passes", programs.two_passes(1_000), Cost {
+    loops: 1_002,
+    traffic_bytes: 134_284_844_872,
+    peak_bytes: 67_108_868,
+  })
+
+  check_plan("clipped sky", stacking.program(:clipped_sky, programs.side, 3_000), Cost {
     loops: 51_000,
-    images: 4,
-  )
-  check_plan(
-    "clipped stack",
-    stacking.program(:clipped_stack, programs.side, 3_000),
+    traffic_bytes: 3_826_773_801_424,
+    peak_bytes: 268_435_472,
+  })
+
+  check_plan("clipped stack", stacking.program(:clipped_stack, programs.side, 3_000), Cost {
     loops: 9_005,
-    images: 3_000,
-  )
+    traffic_bytes: 606_219_058_064,
+    peak_bytes: 201_342_185_184,
+  })
+}
+
+fn main() {
+  check_plans()
 
   (program, inputs) = (survey.program(2048, 3), survey.inputs(2048, 3))
   if fusion.run(fusion.fuse(program), inputs) != fusion.run(fusion.unfused(program), inputs) {
@@ -97,6 +123,13 @@ fn main() {
   }
 
   var rng = random.new(1)
+  stack = Stack { exposures: 16, level: :clipped_mean, product: :sum_and_squares, rows: 200 }
+  noise = List.filled_by(18, _ => List.filled_by(200 * stack.columns, _ => F32(rng.float() + 0.5)))
+  expected = fusion.run(fusion.unfused(stack.by_exposure()), noise)
+  if fusion.run(fusion.fuse(stack.by_stage()), noise) != expected {
+    panic("reordering changed a stack")
+  }
+
   for (rows, columns) in [(3, 5), (70, 1001), (9000, 7)] {
     check_operators(rows, columns, () => odd_pixels[rng.below(odd_pixels.size)])
     check_operators(rows, columns, () => odd_pixels[rng.below(2)])
