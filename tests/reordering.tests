@@ -66,6 +66,26 @@ test "a pile is cleared even if that leaves a few finished stacks waiting for a 
   expect excess_images(7472, 13, 30) <= 1
 }
 
+// These break the rule, as NOTES.md says a few jobs do. They're here so that they get no worse.
+test "some drawn jobs still need a few images more" {
+  expect excess_images(1572, 13, 30) == 3 and excess_images(2200, 13, 30) == 2
+  expect excess_images(16997, 6, 12) == 7
+}
+
+test "two stacks that take the exposures in opposite orders need an image each" {
+  var p = Program()
+  frames = List.filled_by(50, _ => p.input(4096, 4096))
+  var centered = frames.map(frame => p.shift(p.subtract(frame, p.mean(frame)), 1, 1))
+  for _ in 0..2 {
+    var sum = centered[0]
+    for frame in centered[1..] { sum = p.add(sum, frame) }
+    p.output(sum)
+    centered.reverse()
+  }
+
+  expect peak_images(p) == 51  // With the first stack's sum.
+}
+
 test "exposures that are added in pairs need an image for each level of the tree" {
   expect peak_images(Stack { exposures: 256, product: :sum_in_pairs }.by_stage()) <= 10
 }
