@@ -1,29 +1,30 @@
 # Notes
 
 ## Open questions
-- **Do the inputs count toward the peak?** Here they don't. They belong to the caller, and a plan never writes to them or frees them. The peak counts temporaries and outputs.
-- **What does "before" mean?** Here it's one loop and one new array for each step, with each array freed after its last use. Never freeing anything would make the savings look larger.
-- **Should the pass reorder loops just to save memory?** Here it only moves loops in order to merge two. So 1,000 exposures that are each calibrated, sky-subtracted, shifted and stacked in turn need 3 images. Written a stage at a time for all exposures, they need 1,001, before fusing and after. A step that reorders first would find the 3, but would change existing plans.
-- **Should planning give up on distant merges?** Here it doesn't, so some programs of 20,000 steps take many seconds (README.md, Speed). A limit on the distance would make them quick, and lose some merges.
-- **Should overlapping crops share their traffic?** Here each crop counts its whole window, so two 100x99 crops of a 100x100 image in one loop count as reading it nearly twice. Counting each pixel once would lower `after.traffic_bytes`, and be a reason to merge such crops.
-- **Should a program refuse every value of another program?** Here a value is just a number, so one that's in range is taken for this program's own. Telling them apart needs an identity for each program, and a rule for its copies.
+- **Is it enough that nearly every stacking job stays within an image of its peak an exposure at a time?** The rule asks that of all of them. But the bytecode doesn't say what an exposure is, and finding the best order for any work at all is NP-hard, so `fuse` guesses, and about one random job in a thousand needs more (README.md, Reordering, has the figures). A way to mark where each exposure's steps begin would take away the guess.
 
 ## Rules that must always hold
-1. Fusing never changes a pixel of my results.
+1. Fusing and reordering never change a pixel of my results, or which output is which.
 2. Steps share a loop only if they pass over the same shape, and no loop waits for itself or for a later one.
-3. Nothing reads a total, or a neighboring pixel, before the loop that computes it has ended.
-4. No buffer is overwritten or freed while its contents are needed.
+3. In whatever order the loops run, nothing reads a total, or a neighboring pixel, before the loop that computes it has ended.
+4. In whatever order the loops run, no buffer is overwritten or freed while its contents are needed.
 5. The reported peak is exactly the most that the plan's buffers hold at once.
 6. Fusing never costs me more memory or more traffic than I started with.
 
 ## Other rules
+- The inputs don't count toward the peak. They belong to the caller, and a plan never writes to them or frees them.
+- "Before" is one loop and one new array for each step, in the order written, with each array freed after its last use. `unfused` is that plan.
+- Where each exposure is worked on alone, and then added into stacks that take the exposures in the same order, the peak is at most one image above that of merging the same work written an exposure at a time. That's in whatever order the instructions and outputs were added, but see the open question.
+- Reordering computes each needed step once, from the same operands, and doesn't regroup additions. Inputs, outputs and values keep their numbers.
+- A new order is used only if it lowers the peak by more than half an image, and its traffic may then be higher. An image is the size of result that accounts for the most bytes.
+- Planning gives up on the distant merges of a long program's own order, if a new order holds a quarter as much or less before merging. The new order is then used unless its peak is higher.
 - A step that no output needs is dropped, and doesn't count before or after.
 - Nothing is computed twice to save a temporary.
 - Memory comes before traffic. A merge is refused if it would add more than half of an array to the peak.
 - Loops that share no array aren't merged, since that saves nothing.
 - A dead buffer is reused only for a result of the same size, and is freed instead if keeping it would raise the peak.
 - Registers, running totals and constants count toward neither the peak nor the traffic.
-- A loop's traffic counts each array that it reads once, however many steps or taps read it. Crops are counted apart from that, each as its window.
+- A loop's traffic counts each array that it reads once, however many steps or taps read it. Crops are counted apart from that, each as its whole window, even if it overlaps another.
 - Each output has a buffer of its own. One that's an input, a constant or already an output is copied.
 - A sum is exactly what adding each pixel in turn to an F64, a row at a time, rounds to as an F32.
 - A mean is that F32 divided by the count of pixels as an F32. So it's infinite if the sum is, and its last digit can be off.

@@ -87,6 +87,38 @@ To generate code from a plan, walk `plan.loops` ([src/loop_code.stet](src/loop_c
 `plan.allocations()` before each loop and `plan.releases()` after it. `fusion.run` interprets a plan
 in that way, on all cores, and `fusion.unfused` gives the plan with one loop for each step.
 
+**Don't give one program another's values.** A value is just a number, so it's refused only if that
+number is out of range. Otherwise it's taken for whichever of this program's values has the number.
+
+## Reordering
+
+You can write a job an exposure at a time, a stage at a time, or in any other order. If it saves
+memory, `fuse` finishes with each exposure before it begins the next. So 1,000 exposures that are
+calibrated, shifted and stacked a stage at a time need 2 images, and not 1,001. No addition is
+regrouped, values keep their numbers, and `before` and `unfused` describe the program as you wrote it.
+
+Nothing is computed twice, so some work **still needs an image for every exposure:**
+- Each calibrated image is used again after something that needs them all, such as the average of
+  their means, or the per-pixel mean and spread that a clipped stack compares them with.
+- Two stacks take the same images in different orders.
+- Each exposure has an image among the outputs.
+
+Adding in pairs, and then those sums in pairs, needs an image for each level.
+
+Where each exposure is worked on alone, and then goes into stacks that take the exposures in the same
+order, the aim is at most one image more than the job needs when it's written an exposure at a time.
+But `fuse` has to guess which steps belong to which exposure, and **it sometimes misses.** Most misses
+are by one more image. These are for shuffled random jobs of up to four stacks:
+
+| Exposures | Jobs that miss | Most extra images |
+|-|-|-|
+| 2 to 5 | 1% | 4 |
+| 6 to 12 | 0.5% | 7 |
+| 13 to 50 | 0.1% | 4 |
+
+If each exposure is given quite different work, it's about 2%, and a miss can be much larger. Writing
+such a job an exposure at a time avoids that, since a new order is never used at a higher peak.
+
 ## What you can rely on
 
 **Proved,** for every program:
@@ -105,7 +137,7 @@ in that way, on all cores, and `fusion.unfused` gives the plan with one loop for
   later one.
 
 **Checked on every call,** by checks that are proved to let no violation through. `fuse` and
-`unfused` panic instead of returning a plan that breaks one of these:
+`unfused` panic instead of returning a plan that breaks one of these, in whatever order its loops run:
 - The loop code gives each output exactly the pixels that the bytecode does, whatever the inputs are
   and whatever a new buffer happens to hold. So fusing doesn't change a pixel. That's bit for bit,
   with every NaN alike, for loops that run a pixel at a time as
@@ -125,12 +157,16 @@ in that way, on all cores, and `fusion.unfused` gives the plan with one loop for
 - `run` gives the same pixels as a plain model of the bytecode, and as src/meaning.stet, however a
   loop is shared among cores.
 - That includes sums, which it adds up in any order when a bound on the rounding shows that the
-  order can't matter. The bound is tried on sums whose roundings all go the same way.
+  order can't matter. The bound is tried on sums whose roundings all go the same way, and with
+  magnitudes that are a little short.
 - The memory that a run really takes is close to the reported peak, which
   [test/memory.stet](test/memory.stet) measures.
 - A fused plan has no step that isn't needed, and no statement reads the register that it sets.
-- Merging makes exactly the same choices as its plain version, which is kept in tests/.
-- How much gets fused. Merging is greedy, so a plan isn't always the best one possible.
+- Merging makes exactly the same choices as its plain version, which is kept in tests/, unless
+  it gives up on distant merges.
+- How much gets fused, and how much reordering saves. Both are greedy, so a plan isn't always the best
+  one possible.
+- A new order is never used at a higher peak than merging reached in the program's own.
 - The listing.
 
 ## Speed
@@ -141,7 +177,7 @@ other averages each pixel without its outliers.
 
 | | Clipped sky | Clipped stack |
 |-|-|-|
-| Build and fuse for 3,000 exposures | 110 ms | 65 ms |
+| Build and fuse for 3,000 exposures | 120 ms | 80 ms |
 | Build, fuse and run for 16 | 290 ms | 85 ms |
 
 - Running is mostly limited by memory. It can take two to four times as long when the system is busy
@@ -150,9 +186,12 @@ other averages each pixel without its outliers.
   of 4,096 levels. A register takes up to 1 KB on each core, so a loop that has 10,000 results in
   use at once takes 35 MB more than its peak.
 - Planning takes under a second and about 550 MB for a million steps, if each result is used soon
-  after it's computed. It's quadratic or worse when many arrays are each read far apart. For 10,000
-  exposures that are each read twice, that's from 0.2 to 7 seconds, and the slowest random program
-  of 20,000 steps that was tried took 17.
+  after it's computed. A stack that's written a stage at a time takes 0.3 seconds for 3,000 exposures
+  with a clipped sky level, or 0.6 in a random order, and 1.4 for 24,000, which is a million steps.
+- Planning is quadratic or worse when many arrays are each read far apart in any order, as in work
+  that needs an image for every exposure. For 10,000 exposures that are each read twice, that's from
+  0.2 to 8 seconds. In a random order, 3,000 take up to 4. The slowest random program of 20,000 steps
+  that was tried took 17.
 - About one sum in a hundred is too close to call, as are most that cancel to nearly 0. Each is added
   up again on one core, which takes about 10 ms for an image of that size. It's more likely in a loop
   with hundreds of totals, whose pixels are shared out in larger parts.
