@@ -1,27 +1,33 @@
 # Notes
 
 ## Open questions
-- **Is it enough that nearly every stacking job stays within an image of its peak an exposure at a time?** The rule asks that of all of them. But the bytecode doesn't say what an exposure is, and finding the best order for any work at all is NP-hard, so `fuse` guesses, and about one random job in a thousand needs more (README.md, Reordering, has the figures). A way to mark where each exposure's steps begin would take away the guess.
+None.
 
 ## Rules that must always hold
-1. Fusing and reordering never change a pixel of my results, or which output is which.
+1. Fusing, reordering and repeating never change a pixel of my results, or which output is which, whatever my limit.
 2. Steps share a loop only if they pass over the same shape, and no loop waits for itself or for a later one.
 3. In whatever order the loops run, nothing reads a total, or a neighboring pixel, before the loop that computes it has ended.
-4. In whatever order the loops run, no buffer is overwritten or freed while its contents are needed.
-5. The reported peak is exactly the most that the plan's buffers hold at once.
-6. Fusing never costs me more memory or more traffic than I started with.
+4. In whatever order the loops run, no buffer is overwritten or freed while its contents are needed, even if only by a later repeat.
+5. The reported peak is exactly the most that the plan's buffers hold at once, and the reported traffic is exact too, with every repeat's reads and writes.
+6. No plan costs me more memory or more traffic than I started with.
+7. A plan never holds more than my limit.
 
 ## Other rules
 - The inputs don't count toward the peak. They belong to the caller, and a plan never writes to them or frees them.
 - "Before" is one loop and one new array for each step, in the order written, with each array freed after its last use. `unfused` is that plan.
-- Where each exposure is worked on alone, and then added into stacks that take the exposures in the same order, the peak is at most one image above that of merging the same work written an exposure at a time. That's in whatever order the instructions and outputs were added, but see the open question.
+- Where each exposure is worked on alone, and then added into stacks that take the exposures in the same order, the aim is a peak at most one image above that of merging the same work written an exposure at a time, in whatever order the instructions and outputs were added. It's enough that nearly every job meets it, and README.md gives the misses. There's to be no way to mark exposures.
 - Reordering computes each needed step once, from the same operands, and doesn't regroup additions. Inputs, outputs and values keep their numbers.
-- A new order is used only if it lowers the peak by more than half an image, and its traffic may then be higher. An image is the size of result that accounts for the most bytes.
+- Without a limit, a new order is used only if it lowers the peak by more than half an image, and its traffic may then be higher. An image is the size of result that accounts for the most bytes.
 - Planning gives up on the distant merges of a long program's own order, if a new order holds a quarter as much or less before merging. The new order is then used unless its peak is higher.
 - A step that no output needs is dropped, and doesn't count before or after.
-- Nothing is computed twice to save a temporary.
-- Memory comes before traffic. A merge is refused if it would add more than half of an array to the peak.
-- Loops that share no array aren't merged, since that saves nothing.
+- Without a limit, nothing is computed twice.
+- If the fused plan fits a limit, that's the plan, even if repeats would have less traffic. A peak equal to the limit fits.
+- Otherwise any step may be repeated, with the same operation, operands and number, except a total of a whole image. A step that's computed three times is two repeats.
+- A refusal gives the smallest limit that's accepted. That depends only on the program, and is never above the fused peak. Every limit from it upward is accepted, and every one below it is refused.
+- That figure doesn't grow with the number of exposures, apart from their totals, if each can be rebuilt from its inputs in a few steps.
+- Below the fused peak, spare memory is used to save traffic, and a higher limit never gives more traffic.
+- Without a limit, memory comes before traffic. A merge is refused if it would add more than half of an array to the peak.
+- Without a limit, loops that share no array aren't merged, since that saves nothing.
 - A dead buffer is reused only for a result of the same size, and is freed instead if keeping it would raise the peak.
 - Registers, running totals and constants count toward neither the peak nor the traffic.
 - A loop's traffic counts each array that it reads once, however many steps or taps read it. Crops are counted apart from that, each as its whole window, even if it overlaps another.
