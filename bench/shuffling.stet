@@ -5,14 +5,18 @@ import random { Rng }
 
 // The inputs and the outputs keep their order, and the rest get any that their operands allow.
 pub fn shuffled(edit rng: Rng, program: Program) -> Program {
-  // Each instruction waits a while after its operands. Even waits give a stage at a time, and
-  // uneven ones let some exposures get far ahead.
   unevenness = rng.below(9)
+  with_waits(program, () => rng.float().powi(unevenness))
+}
+
+// Each instruction waits a while after its operands. Even waits give a stage at a time, and uneven
+// ones let some exposures get far ahead.
+pub fn with_waits(program: Program, wait: fn() -> F64) -> Program {
   var times = List<F64>()
   for instruction in program.instructions {
     var time = 0.0
     instruction.each_operand(operand => { time = max(time, times[Int(operand)]) })
-    times.push(if instruction is :input(_) { 0.0 } else { time + rng.float().powi(unevenness) })
+    times.push(if instruction is :input(_) { 0.0 } else { time + wait() })
   }
 
   var result = Program(), copies = List.filled(times.size, Value(0))
