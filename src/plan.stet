@@ -3,12 +3,13 @@
 import parallel
 import ./bounds
 import ./buffers { Buffer, Placement }
-import ./bytecode { Program, Shape }
+import ./bytecode { Program, Shape, Value }
 import ./checks
 import ./cost { Cost }
 import ./dataflow
 import ./loop_code { Loop }
 import ./meaning
+import ./repeats { Expanded }
 import ./schedule { Schedule, fewest_steps_for_threads }
 
 pub data Output { buffer: Size, shape: Shape }
@@ -24,7 +25,11 @@ pub type Plan {
   // The cost of the program as it was written, and of this plan.
   pub readonly before: Cost,
   pub readonly after: Cost,
+
+  // How many times a step is computed again. One that's computed three times counts as two.
+  pub readonly repeats: Size,
 }
+  claim @before.loops + @repeats == @loops.sum(code => Int(code.steps.size))
   claim cost.is_cost_of(@loops, @buffers, @after)
   claim @after.peak_bytes <= @before.peak_bytes and @after.traffic_bytes <= @before.traffic_bytes
 
@@ -64,7 +69,7 @@ pub spec fn computes(
   }
 }
 
-// This is the only way to make a Plan. It panics if the pass has proposed one that breaks a rule.
+// Makes a plan with no repeats. It panics if the pass has proposed one that breaks a rule.
 pub fn assemble(program: Program, schedule: Schedule, placement: Placement, before: Cost) -> Plan {
   claim computes(program, result.loops, result.buffers, result.outputs)
   claim result.before == before
@@ -82,12 +87,7 @@ pub fn assemble(program: Program, schedule: Schedule, placement: Placement, befo
     and result.buffers == placement.buffers
 
   loops = loop_code.write_loops(program, schedule, placement)
-  outputs = program.outputs.map(output => Output {
-    buffer: placement.buffer_of[output] else panic("every output is stored"),
-    shape: program.shape(output),
-  })
-
-  planned = placement.buffers
+  (outputs, planned) = (outputs_in(program, placement), placement.buffers)
   if program.instructions.size < fewest_steps_for_threads {
     check_proposal(program, schedule, placement)
     check_code(program, loops, planned, outputs)
@@ -98,13 +98,58 @@ pub fn assemble(program: Program, schedule: Schedule, placement: Placement, befo
     )
   }
 
+  measured(program, loops, planned, outputs, before)
+}
+
+// Takes each loop's steps, which read the latest copy of each operand. It panics as `assemble`
+// does.
+pub fn with_repeats(program: Program, steps: [List<Value>], before: Cost) -> Plan {
+  claim computes(program, result.loops, result.buffers, result.outputs)
+  claim result.before == before
+  claim repeats.has_single_totals(program, result.loops)
+
+  expanded = Expanded(program, steps)
+  placement = buffers.with_reuse(expanded.program, expanded.schedule)
+  check_proposal(expanded.program, expanded.schedule, placement)
+
+  // The code is checked against the caller's own program, so the expansion isn't taken on trust.
+  loops = expanded.write_loops(placement)
+  outputs = outputs_in(expanded.program, placement)
+  if outputs.size != program.outputs.size { panic("an output is missing") }
+  check_code(program, loops, placement.buffers, outputs)
+  if not repeats.check_totals(program, loops) { panic("a whole image is totaled twice") }
+  measured(program, loops, placement.buffers, outputs, before)
+}
+
+fn outputs_in(program: Program, placement: Placement) -> List<Output> {
+  program.outputs.map(output => Output {
+    buffer: placement.buffer_of[output] else panic("every output is stored"),
+    shape: program.shape(output),
+  })
+}
+
+// This is the only way to make a Plan.
+fn measured(
+  program: Program,
+  take loops: List<Loop>,
+  take planned: List<Buffer>,
+  take outputs: List<Output>,
+  before: Cost,
+) -> Plan {
+  proved require bounds.stays_in_buffers(loops, planned)
+  proved require every at, output in outputs {
+    bounds.can_hold(planned, output.buffer, output.shape, loops.size - 1)
+      and every earlier in 0..at { outputs[earlier].buffer != output.buffer }
+  }
+
   after = cost.measure(loops, planned, program.inputs.size)
   if after.peak_bytes > before.peak_bytes or after.traffic_bytes > before.traffic_bytes {
     panic("the plan costs more than the program did")
   }
 
   inputs = program.inputs.map(input => program.shape(input))
-  Plan { inputs, loops, buffers: planned, outputs, before, after }
+  listed = loops.sum(code => Int(code.steps.size))
+  Plan { inputs, loops, buffers: planned, outputs, before, after, repeats: listed - before.loops }
 }
 
 fn check_proposal(program: Program, schedule: Schedule, placement: Placement) {

@@ -39,6 +39,7 @@ fn most(held: [Int]) -> Int { held.max() else 0 }
 // The same steps with the same operands, and the value that each one has in the original.
 pub data Reordered { program: Program, originals: SideTable<Value, Value> }
 
+// A step that's listed again is computed again, and later steps read the new copy.
 pub fn Reordered.new(program: Program, order: [Int]) -> Reordered {
   rewrite(program, order) catch _ {
     panic("a program's steps are valid in any order that they can run in")
@@ -51,7 +52,9 @@ fn rewrite(program: Program, order: [Int]) -> Reordered {
   for at in order {
     step = Value(at)
     program.instructions[step].each_operand(operand => {
-      if not program.is_step(operand) { result.add(program, operand, edit copies) }
+      if not program.is_step(operand) and copies[operand] is none {
+        result.add(program, operand, edit copies)
+      }
     })
 
     result.add(program, step, edit copies)
@@ -67,7 +70,6 @@ fn Reordered.add(
   value: Value,
   edit copies: SideTable<Value, Value?>,
 ) {
-  if copies[value] is not none { return }
   instruction = original.instructions[value].with_operands(operand => copy_of(operand, copies))
   copies[value] = @program.emit(instruction)
   @originals.push(value)

@@ -5,7 +5,7 @@ import random
 import ./samples
 
 // Walks through the loop code, and returns what it really costs.
-fn audit(plan: Plan) -> Cost {
+pub fn audit(plan: Plan) -> Cost {
   var traffic_bytes = 0, peak_bytes = 0, is_filled = List.filled(plan.buffers.size, false)
   for index, code in plan.loops {
     held = plan.buffers.filter(buffer => buffer.first_loop <= index <= buffer.last_loop)
@@ -91,6 +91,7 @@ test "a plan uses its buffers safely, and costs what it reports" (seed: u32) {
     (unfused, fused) = (fusion.unfused(program), fusion.fuse(program))
     expect audit(unfused) == unfused.after and unfused.after == fused.before
     expect audit(fused) == fused.after
+    expect fused.repeats == 0 and unfused.repeats == 0
     expect fused.loops.flat_map(code => copy code.steps).sorted()
       == unfused.loops.map(code => code.steps[0])
     expect fused.after.peak_bytes <= fused.before.peak_bytes
