@@ -202,6 +202,23 @@ pub fn Program.is_step(self, value: Value) -> Bool {
 
 pub fn Program.is_total(self, value: Value) -> Bool { @instructions[value] is :total(_, _, _) }
 
+// Whether `emit` would accept the inputs, the constants and these steps, with any repeats.
+internal fn Program.has_room_for(self, loops: [List<Value>]) -> Bool {
+  var bytes = i128(0)
+  for at, shape in @shapes.items {
+    if not @is_step(Value(at)) { bytes += shape.bytes() }
+  }
+
+  for steps in loops {
+    for step in steps {
+      bytes += @shape(step).bytes()
+      @instructions[step].each_operand(operand => { bytes += @shape(operand).bytes() })
+    }
+  }
+
+  Int.of(bytes) is not none
+}
+
 // Adds an instruction, and returns its result.
 pub fn Program.emit(edit self, take instruction: Instruction) -> Value fails BadInstruction {
   claim if succeeds {
