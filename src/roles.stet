@@ -1,0 +1,128 @@
+// Decides which results may be dropped and computed again.
+//
+// An exposure's own images take few steps to rebuild, and have few readers. A stack takes many
+// steps, and a flat field or an average has many readers. The product of the two tells them apart.
+
+import ./bytecode { Program, Value, scalar }
+import ./schedule { loop_shape, output_table, reads_same_pixel }
+
+pub type Role =
+  | kept       // It's computed once, and held until its last use. So is what isn't a step.
+  | droppable  // It's held if there's room, and otherwise computed again.
+  | transient  // It's never stored. Each loop that needs it computes it.
+
+// Takes the steps that an output needs. One is kept if rebuilding it for each of its readers would
+// take more than about `most_work` steps.
+pub fn assign(program: Program, steps: [Value], most_work: Int) -> SideTable<Value, Role> {
+  var casting = Casting { program, facts: SideTable.filled(program.instructions, Facts {}) }
+  for step in steps { casting.count_reads(step) }
+
+  is_output = output_table(program)
+  for step in steps { casting.choose_role(step, is_output, most_work) }
+  for step in reverse steps { casting.keep_running_results(step) }
+  SideTable.filled_by(casting.facts.items, facts => facts.role)
+}
+
+data Facts {
+  role: Role = :kept,
+  readers: Int = 0,
+  needs_buffer: Bool = false,  // A reader can't share its loop.
+  is_set_apart: Bool = false,
+  is_needed_once: Bool = false,
+
+  // About how many steps it takes to compute from kept results.
+  work: Int = 0,
+
+  // The bytes that a loop reads to get it, counting just its share of an array with other readers.
+  read_bytes: Int = 0,
+
+  // The droppable image that a loop reads to get it.
+  source: Value? = none,
+}
+
+type Casting { program: read Program, facts: SideTable<Value, Facts> }
+
+fn Casting.count_reads(edit self, step: Value) {
+  if @program.is_total(step) { @facts[step].needs_buffer = true }
+  for operand in arrays_read(@program, step) {
+    edit facts = @facts[operand]
+    facts.readers += 1
+    facts.read_bytes = @program.shape(operand).bytes()
+    if not reads_same_pixel(@program, step, operand) { facts.needs_buffer = true }
+  }
+}
+
+fn Casting.choose_role(edit self, step: Value, is_output: SideTable<Value, Bool>, most_work: Int) {
+  (operands, shape) = (arrays_read(@program, step), @program.shape(step))
+  source = @single_source(step, operands)
+  work = @work_from(operands)
+
+  // Keeping it in place of an operand costs nothing, and carries on to the end of a stack.
+  replaces_kept = operands.any(operand => {
+    @facts[operand] is Facts { role: :kept, readers: 1, .. }
+      and @program.is_step(operand)
+      and not is_output[operand]
+      and @program.shape(operand).bytes() >= shape.bytes()
+  })
+
+  readers = @facts[step].readers
+  if is_output[step] or shape == scalar or replaces_kept or work * readers > most_work { return }
+
+  // Storing a result takes a write and a read, so it may be cheaper not to even if there's room.
+  read_bytes = operands.sum(operand => @facts[operand].read_bytes / @facts[operand].readers)
+  edit facts = @facts[step]
+  facts.work = work
+  if facts.needs_buffer or (readers > 1 and read_bytes / 2 >= shape.bytes()) {
+    (facts.role, facts.source) = (:droppable, step)
+  } else {
+    (facts.role, facts.source, facts.read_bytes) = (:transient, source, read_bytes)
+  }
+}
+
+// Operands with other readers often come from the same steps, so only the longest of them counts.
+fn Casting.work_from(self, operands: [Value]) -> Int {
+  var own = 1, common = 0
+  for operand in operands {
+    facts = @facts[operand]
+    if facts.readers == 1 { own += facts.work } else { common = max(common, facts.work) }
+  }
+
+  own + common
+}
+
+// A transient stack would need all of its exposures' images at once. So a step takes on the source
+// of just its lightest operand, and any operand with another source is computed beforehand.
+fn Casting.single_source(edit self, step: Value, operands: [Value]) -> Value? {
+  bytes = loop_shape(@program, step).bytes()
+  bearers = operands.filter(operand => {
+    @facts[operand].source is some(image) and @program.shape(image).bytes() >= bytes
+  })
+
+  source = @facts[try bearers.min_by(operand => @facts[operand].work)].source
+  for operand in bearers {
+    edit facts = @facts[operand]
+    if facts.role is :transient and facts.source != source {
+      (facts.role, facts.source, facts.is_set_apart) = (:droppable, operand, true)
+    }
+  }
+
+  source
+}
+
+// Keeps the first links of a stack that's kept, so that they run at their own places in the order.
+fn Casting.keep_running_results(edit self, step: Value) {
+  if @facts[step].is_set_apart and @facts[step].is_needed_once { @facts[step].role = :kept }
+  if @facts[step].role is not :kept and not @facts[step].is_needed_once { return }
+  @program.instructions[step].each_operand(operand => {
+    if @facts[operand].readers == 1 { @facts[operand].is_needed_once = true }
+  })
+}
+
+fn arrays_read(program: Program, step: Value) -> List<Value> {
+  var arrays = List<Value>()
+  program.instructions[step].each_operand(operand => {
+    if program.instructions[operand] is not :constant(_) { arrays.push_unique(operand) }
+  })
+
+  arrays
+}
