@@ -6,6 +6,7 @@ import ./src/baseline
 import ./src/buffers
 import ./src/bytecode
 import ./src/cost
+import ./src/limits
 import ./src/listing as printing
 import ./src/loop_code
 import ./src/plan as plans
@@ -31,6 +32,7 @@ pub type BadInputs = runner.BadInputs
 
 // What comes out.
 pub type Plan = plans.Plan
+pub type LimitTooLow = limits.LimitTooLow
 pub type Output = plans.Output
 pub type Buffer = buffers.Buffer
 pub type Cost = cost.Cost
@@ -49,6 +51,13 @@ pub fn fuse(program: Program) -> Plan {
 
   (merged, before) = planner.best_schedule(program)
   plans.assemble(program, merged, buffers.with_reuse(program, merged), before)
+}
+
+// Returns a plan whose peak is at most `limit_bytes`. That's the one from `fuse` if it fits, and
+// otherwise one that may drop results and compute them again. Its traffic is never higher than the
+// program's. A refusal gives the smallest limit that's accepted for this program.
+pub fn fuse_within(program: Program, limit_bytes: Int) -> Plan fails LimitTooLow {
+  limits.fit(program, fuse(program), limit_bytes)
 }
 
 // Plans the program as it's written, with a loop and a new buffer for each step.

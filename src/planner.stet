@@ -32,7 +32,7 @@ pub fn best_schedule(program: Program) -> (Schedule, Cost) {
 }
 
 // The size of an image, which is the size of result that accounts for the most bytes.
-fn usual_bytes(program: Program, steps: [Value]) -> Int {
+pub fn usual_bytes(program: Program, steps: [Value]) -> Int {
   var totals = Map<Int, Int>()
   for step in steps {
     bytes = program.shape(step).bytes()

@@ -1,7 +1,11 @@
 // Planning within a memory limit.
 
-import fusion { Cost }
+import fusion { Cost, LimitTooLow, Plan, Program, Shape }
+import random
 import ../bench/revisiting { Survey, shifts_in_reverse }
+import ./audit { audit }
+import ./model
+import ./samples
 
 const image = 4096 * 4096 * 4
 
@@ -21,4 +25,133 @@ test "and so does other work that comes back to its images" {
 
   shifts = fusion.fuse(shifts_in_reverse(4096, 200))
   expect shifts.before.traffic_bytes == 997 * image and shifts.after.peak_bytes == 199 * image
+}
+
+pub fn smallest_limit(program: Program) -> Int {
+  _ = fusion.fuse_within(program, -1) catch refusal { return refusal.smallest_limit }
+  panic("a negative limit is refused")
+}
+
+test "a fused plan that fits is the plan, and one that can't be smaller sets the figure" {
+  var p = Program()
+  (raw, dark, flat) = (p.input(2, 3), p.input(2, 3), p.input(2, 3))
+  even = p.divide(p.subtract(raw, dark), flat)
+  p.output(p.subtract(even, p.mean(even)))
+
+  for limit in [28, Int.max_value()] {
+    plan = fusion.fuse_within(p, limit)
+    expect fusion.listing(plan) == fusion.listing(fusion.fuse(p))
+    expect (plan.after.peak_bytes, plan.after.traffic_bytes, plan.repeats) == (28, 160, 0)
+  }
+
+  for limit in [27, 0, -1, Int.min_value()] {
+    expect fusion.fuse_within(p, limit) fails LimitTooLow { smallest_limit: 28 }
+  }
+}
+
+expect "{LimitTooLow { smallest_limit: 1_024 }}"
+  == "this program needs a limit of at least 1,024 bytes"
+
+test "a program with no outputs needs no memory" {
+  expect fusion.fuse_within(Program(), 0).loops.is_empty() and smallest_limit(Program()) == 0
+}
+
+test "a small levelled stack gives the same pixels with repeats" {
+  program = Survey { work: :levelled, exposures: 4, rows: 2, columns: 3 }.by_stage()
+  inputs: List<List<F32>> = [
+    List.filled(6, F32(1)),
+    List.filled(6, F32(2)),
+    [1.0, 3.0, 5.0, 3.0, 3.0, 3.0],
+    [5.0, 5.0, 5.0, 1.0, 9.0, 5.0],
+    [9.0, 17.0, 9.0, 9.0, 9.0, 1.0],
+    [3.0, 3.0, 3.0, 3.0, 1.0, 5.0],
+  ]
+
+  (roomy, tight) = (fusion.fuse_within(program, 112), fusion.fuse_within(program, 72))
+  expect fusion.listing(roomy) == fusion.listing(fusion.fuse(program))
+  expect roomy.after.traffic_bytes == 424 and roomy.repeats == 0
+  expect tight.after.peak_bytes <= 72 and tight.repeats > 0
+  for plan in [roomy, tight] {
+    expect fusion.run(plan, inputs) == [[6.0, 10.0, 10.0, 6.0, 8.0, 8.0]]
+    expect plan.before == Cost { loops: 31, traffic_bytes: 1_236, peak_bytes: 136 }
+    expect plan.loops.sum(code => code.steps.size) == 31 + plan.repeats
+  }
+}
+
+fn within(program: Program, images: Int) -> Plan {
+  plan = fusion.fuse_within(program, images * image)
+  expect plan.after.peak_bytes <= images * image and plan.before == fusion.unfused(program).after
+  plan
+}
+
+test "a levelled stack of 1,000 fits in 3 images, with no more traffic" {
+  survey = Survey { work: :levelled, exposures: 1_000 }
+  plan = within(each(survey.by_exposure(), survey.by_stage()), 3)
+  expect plan.after.traffic_bytes <= 201_527_934_592
+}
+
+test "a refusal gives the smallest limit that a clipped stack fits in" {
+  survey = Survey { work: :aligned_clipped, exposures: 200 }
+  program = each(survey.by_exposure(), survey.by_stage())
+  figure = smallest_limit(program)
+  expect figure <= 8 * image and fusion.fuse_within(program, figure).after.peak_bytes == figure
+  for limit in [image, figure - 1] { expect refusal_of(program, limit) == figure }
+}
+
+fn refusal_of(program: Program, limit: Int) -> Int? {
+  _ = fusion.fuse_within(program, limit) catch refusal { return refusal.smallest_limit }
+  none
+}
+
+test "spare memory saves traffic" {
+  survey = Survey { work: :aligned_clipped, exposures: 200 }
+  program = each(survey.by_exposure(), survey.by_stage())
+  (tight, roomy) = (within(program, 8).after, within(program, 100).after)
+  expect tight.traffic_bytes <= 5_000 * image and roomy.traffic_bytes <= 3_000 * image
+  expect roomy.traffic_bytes < tight.traffic_bytes
+}
+
+test "two stacks in opposite orders fit in 6 images" {
+  survey = Survey { work: :opposite_orders, exposures: 200 }
+  expect within(each(survey.by_exposure(), survey.by_stage()), 6).repeats > 0
+}
+
+test "a limit is refused if its repeats would take more traffic than the program did" {
+  program = shifts_in_reverse(4096, 200)
+  figure = smallest_limit(program)
+  expect refusal_of(program, 3 * image) == figure and figure <= 199 * image
+  expect fusion.fuse_within(program, figure).after.traffic_bytes <= 997 * image
+}
+
+// Tries limits from below the figure up to the fused peak, and holds each answer to all the rules.
+pub fn check_limits(edit rng: random.Rng, program: Program) {
+  (fused, figure) = (fusion.fuse(program), smallest_limit(program))
+  peak = fused.after.peak_bytes
+  expect figure <= peak and refusal_of(program, figure - 1) == figure
+  expect fusion.listing(fusion.fuse_within(program, peak)) == fusion.listing(fused)
+  if figure == peak { return }
+
+  inputs = samples.odd_inputs(edit rng, program)
+  needed = fused.loops.flat_map(code => copy code.steps).sorted()
+  var traffic = fused.before.traffic_bytes
+  for limit in [figure, rng.between(figure, peak - 1), peak - 1] {
+    plan = fusion.fuse_within(program, limit)
+    expect audit(plan) == plan.after and plan.before == fused.before
+    expect plan.after.peak_bytes <= limit and plan.after.traffic_bytes <= traffic
+    expect model.bits(fusion.run(plan, inputs)) == model.bits(model.outputs(program, inputs))
+    traffic = plan.after.traffic_bytes
+
+    listed = plan.loops.flat_map(code => copy code.steps)
+    expect Set.of(listed) == Set.of(needed) and plan.repeats == listed.size - needed.size
+    totals = listed.filter(step => program.instructions[step] is :total(_, :whole_image, _))
+    expect Set.of(totals).size == totals.size
+  }
+}
+
+test "any program gets a right answer for any limit" (seed: u32) {
+  set_time_limit(120s)
+  var rng = random.new(seed)
+  shape = Shape { rows: rng.between(1, 5), columns: rng.between(1, 5) }
+  program = samples.program(edit rng, shape, rng.below(150))
+  check_limits(edit rng, program)
 }
