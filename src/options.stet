@@ -7,12 +7,13 @@ import parallel
 import ./bytecode { Program, Value }
 import ./cost { Cost }
 import ./forecast
+import ./gathering { gathered }
 import ./packing { Packed, Room }
 import ./pieces { Pieces }
 import ./planner { usual_bytes }
 import ./roles
 import ./schedule { needed_steps }
-import ./sequence { Needs, depth_first }
+import ./sequence { Needs, depth_first, hastened }
 
 // How to cut a program into pieces: in which of the orders, and which of its results to keep.
 pub data Layout { order: Size, most_work: Int }
@@ -32,7 +33,7 @@ const patience_per_step = 128
 pub type Search {
   program: read Program,
   steps: List<Value>,
-  orders: List<List<Value>>,
+  orders: List<List<Int>>,
   image_bytes: Int,
   fused_peak: Int,
 }
@@ -40,8 +41,15 @@ pub type Search {
 pub fn Search.new(program: Program, fused_peak: Int) -> Search {
   steps = needed_steps(program)
   needs = Needs(program, steps)
-  order = depth_first(needs.operands, needs.outputs).map(step => Value(step))
-  Search { program, steps, orders: [order], image_bytes: usual_bytes(program, steps), fused_peak }
+  image_bytes = usual_bytes(program, steps)
+
+  // Finishing one stack at a time holds the fewest sums, but stacks that run together share
+  // repeats.
+  apart = depth_first(needs.operands, needs.outputs)
+  together = hastened(program, needs, gathered(program, needs, apart, image_bytes) else apart)
+  var orders: List<List<Int>> = [apart, together]
+  orders.dedup()
+  Search { program, steps, orders, image_bytes, fused_peak }
 }
 
 pub fn Search.options(self) -> List<Option> {
@@ -86,7 +94,8 @@ fn Search.climb(self, layout: Layout, fewest: Int, most: Int) -> List<Option> {
 
 fn Search.cut(self, layout: Layout) -> Pieces? {
   assigned = roles.assign(@program, @steps, layout.most_work)
-  pieces.cut(@program, @orders[layout.order], assigned, patience_per_step * @steps.size)
+  order = @orders[layout.order].map(step => Value(step))
+  pieces.cut(@program, order, assigned, patience_per_step * @steps.size)
 }
 
 // A batch of k exposures divides the traffic of the arrays that they share by k. So beyond about

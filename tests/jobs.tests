@@ -4,7 +4,7 @@ import fusion { Binary, Program, Shape, Value, Window }
 import random { Rng }
 
 // What's done to each exposure, after the dark and the flat.
-type Treatment = center | center_rows | clip | shift | sharpen | smooth | scale_by_own_map
+pub type Treatment = center | center_rows | clip | shift | sharpen | smooth | scale_by_own_map
 
 // What a stack takes from each exposure. An exposure's weight comes from the flat alone.
 type Term = image | square | mask | masked | resampled | weight | weighted | mean
@@ -86,12 +86,12 @@ fn Stack.add(edit self, edit p: Program, term: Value) {
 }
 
 // An input, or one that's been divided by its mean.
-fn normalized(edit rng: Rng, edit p: Program, shape: Shape) -> Value {
+pub fn normalized(edit rng: Rng, edit p: Program, shape: Shape) -> Value {
   image = p.emit(:input(shape))
   if rng.chance(0.5) { image } else { p.divide(image, p.mean(image)) }
 }
 
-fn treated(edit p: Program, image: Value, treatment: Treatment) -> Value {
+pub fn treated(edit p: Program, image: Value, treatment: Treatment) -> Value {
   match treatment {
     :center => p.subtract(image, p.mean(image))
     :center_rows => p.subtract(image, p.mean(image, :each_row))
@@ -132,4 +132,4 @@ fn Exposure.term(edit self, edit p: Program, term: Term) -> Value {
   value
 }
 
-fn pick<T: Copy>(edit rng: Rng, choices: [T]) -> T { choices[rng.below(choices.size)] }
+pub fn pick<T: Copy>(edit rng: Rng, choices: [T]) -> T { choices[rng.below(choices.size)] }

@@ -111,6 +111,11 @@ test "spare memory saves traffic" {
   expect roomy.traffic_bytes < tight.traffic_bytes
 }
 
+test "stacks that take the same images share their repeats" {
+  program = Survey { work: :aligned_clipped, exposures: 200 }.by_exposure()
+  expect within(program, 94).after.traffic_bytes <= 2_457 * image  // As when written by hand.
+}
+
 test "two stacks in opposite orders fit in 6 images" {
   survey = Survey { work: :opposite_orders, exposures: 200 }
   expect within(each(survey.by_exposure(), survey.by_stage()), 6).repeats > 0
