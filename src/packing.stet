@@ -6,7 +6,7 @@
 
 import ./bytecode { Program, Value, scalar }
 import ./forecast { end_tick, start_tick }
-import ./pieces { Pieces }
+import ./pieces { Piece, Pieces }
 import ./schedule { no_loop }
 import ./timeline { Timeline }
 
@@ -25,7 +25,7 @@ pub fn pack(program: Program, pieces: Pieces, room: Room, patience: Int) -> Pack
     pieces,
     room,
     latest: List.filled(pieces.all.size, Latest {}),
-    loops_by_shape: List.filled(pieces.shape_count, List<Size>()),
+    by_shape: List.filled(pieces.shape_count, LoopsOfShape {}),
   }
 
   // The pieces that are being worked on, each with how many of its sources it has asked for.
@@ -54,12 +54,15 @@ const steps_per_placing = 16
 // for good while it has readers that aren't yet placed.
 data Latest { computed_in: Int = no_loop, end: Size = 0, readers: Size = 0 }
 
+// A loop is open until it's given a kept array, such as the sum that a batch is added to.
+data LoopsOfShape { all: List<Size> = [], open: List<Size> = [] }
+
 type Packer {
   program: read Program,
   pieces: read Pieces,
   room: Room,
   latest: List<Latest>,
-  loops_by_shape: List<List<Size>>,
+  by_shape: List<LoopsOfShape>,
   loops: List<List<Size>> = [],
   timeline: Timeline = Timeline(),
   was_cramped: Bool = false,
@@ -92,12 +95,16 @@ fn Packer.first_with_room(edit self, bytes: Int, room: Int) -> Size? {
 fn Packer.place(edit self, number: Size) {
   piece = @pieces.all[number]
   index = @loop_for(number) else {
-    @loops_by_shape[piece.shape_number].push(@loops.size)
+    @by_shape[piece.shape_number].all.push(@loops.size)
+    @by_shape[piece.shape_number].open.push(@loops.size)
     @loops.push([])
     @loops.size - 1
   }
 
   @loops[index].push(number)
+  edit open = @by_shape[piece.shape_number].open
+  if is_kept_array(piece) and open.last() == index { _ = open.pop() }
+
   for source in @pieces.sources.successors(number) {
     if @pieces.all[source].is_kept { continue }
     edit latest = @latest[source]
@@ -121,11 +128,16 @@ fn Packer.loop_for(edit self, number: Size) -> Size? {
     earliest = max(earliest, (tick - start_tick(@program, piece.step, 0)).ceil_div(2))
   }
 
-  // No room is counted for a kept array, so it mustn't be computed early.
-  loops = @loops_by_shape[piece.shape_number]
+  // If a batch began in the loop that ends the one before, each would only have half of the room.
+  of_shape = @by_shape[piece.shape_number]
+  loops = if piece.is_awaited and not piece.is_kept { of_shape.open[..] } else { of_shape.all[..] }
   allowed = loops[loops.partition_point(index => index < earliest)..]
-  if piece.is_kept and piece.bytes > scalar.bytes() { allowed.last() } else { allowed.first() }
+
+  // No room is counted for a kept array, so it mustn't be computed early.
+  if is_kept_array(piece) { allowed.last() } else { allowed.first() }
 }
+
+fn is_kept_array(piece: Piece) -> Bool { piece.is_kept and piece.bytes > scalar.bytes() }
 
 // The first loop that a piece could run in. That's after any that uses its last copy.
 fn Packer.first_ready(self, number: Size) -> Int {

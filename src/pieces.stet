@@ -9,7 +9,13 @@ import ./roles { Role }
 import ./schedule { loop_shape, reads_same_pixel }
 
 // Pieces that pass over the same shape have the same `shape_number`.
-pub data Piece { step: Value, bytes: Int, shape_number: Size, is_kept: Bool }
+pub data Piece {
+  step: Value,
+  bytes: Int,
+  shape_number: Size,
+  is_kept: Bool,
+  is_awaited: Bool = false,
+}
 
 pub data Pieces {
   all: List<Piece> = [],
@@ -54,6 +60,7 @@ pub fn cut(
     if step_count > most_steps { return none }
     add_node(edit pieces.steps, steps.sorted())
     add_node(edit pieces.awaited, awaited.sorted())
+    for source in awaited { pieces.all[source].is_awaited = true }
 
     // The source that takes most to rebuild goes first, while the others aren't being held.
     sources.sort_by(source => (-depths[source], source))

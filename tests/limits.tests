@@ -116,6 +116,12 @@ test "stacks that take the same images share their repeats" {
   expect within(program, 94).after.traffic_bytes <= 2_457 * image  // As when written by hand.
 }
 
+test "a batch of exposures has all of the spare room to itself" {
+  program = Survey { work: :aligned_clipped, exposures: 200 }.by_exposure()
+  expect within(program, 7).after.traffic_bytes / image == 3_711
+  expect within(program, 8).after.traffic_bytes / image == 3_147
+}
+
 test "two stacks in opposite orders fit in 6 images" {
   survey = Survey { work: :opposite_orders, exposures: 200 }
   expect within(each(survey.by_exposure(), survey.by_stage()), 6).repeats > 0
