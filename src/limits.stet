@@ -17,7 +17,7 @@ pub LimitTooLow is Shown {
 pub fn fit(program: Program, take fused: Plan, limit: Int) -> Plan fails LimitTooLow {
   if fused.after.peak_bytes <= limit { return fused }
 
-  search = Search(program, fused.after.peak_bytes)
+  search = Search(program, fused)
   offers =
     search.options().filter(option => option.cost.traffic_bytes <= fused.before.traffic_bytes)
   chosen = offers[choose(offers.map(option => option.cost), fused.after.peak_bytes, limit)]

@@ -10,6 +10,7 @@ import ./forecast
 import ./gathering { gathered }
 import ./packing { Packed, Room }
 import ./pieces { Pieces }
+import ./plan { Plan }
 import ./planner { usual_bytes }
 import ./roles
 import ./schedule { needed_steps }
@@ -38,10 +39,12 @@ pub type Search {
   fused_peak: Int,
 }
 
-pub fn Search.new(program: Program, fused_peak: Int) -> Search {
+pub fn Search.new(program: Program, fused: Plan) -> Search {
   steps = needed_steps(program)
   needs = Needs(program, steps)
-  image_bytes = usual_bytes(program, steps)
+
+  // What piles up may be far smaller than the arrays that never leave the registers.
+  image_bytes = usual_bytes(fused.buffers, buffer => buffer.bytes)
 
   // Finishing one stack at a time holds the fewest sums, but stacks that run together share
   // repeats.
@@ -49,7 +52,7 @@ pub fn Search.new(program: Program, fused_peak: Int) -> Search {
   together = hastened(program, needs, gathered(program, needs, apart, image_bytes) else apart)
   var orders: List<List<Int>> = [apart, together]
   orders.dedup()
-  Search { program, steps, orders, image_bytes, fused_peak }
+  Search { program, steps, orders, image_bytes, fused_peak: fused.after.peak_bytes }
 }
 
 pub fn Search.options(self) -> List<Option> {

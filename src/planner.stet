@@ -14,7 +14,7 @@ pub fn best_schedule(program: Program) -> (Schedule, Cost) {
   claim baseline.is_cost_of(program, needed_steps(program), result.1)
 
   steps = needed_steps(program)
-  image_bytes = usual_bytes(program, steps)
+  image_bytes = usual_bytes(steps, step => program.shape(step).bytes())
 
   // An image more or less is within what merging itself may change.
   proposal = reordering.propose(program, steps, margin: image_bytes + image_bytes / 2)
@@ -31,11 +31,11 @@ pub fn best_schedule(program: Program) -> (Schedule, Cost) {
   (own.schedule, own.before)
 }
 
-// The size of an image, which is the size of result that accounts for the most bytes.
-pub fn usual_bytes(program: Program, steps: [Value]) -> Int {
+// The size of an image, which is the size of array that accounts for the most bytes.
+pub fn usual_bytes<T>(arrays: [T], bytes_of: fn(T) -> Int) -> Int {
   var totals = Map<Int, Int>()
-  for step in steps {
-    bytes = program.shape(step).bytes()
+  for array in arrays {
+    bytes = bytes_of(array)
     totals.get_or_insert(bytes, 0) += bytes
   }
 

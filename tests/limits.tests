@@ -1,8 +1,8 @@
 // Planning within a memory limit.
 
-import fusion { Cost, LimitTooLow, Plan, Program, Shape }
+import fusion { Cost, LimitTooLow, Plan, Program, Shape, Window }
 import random
-import ../bench/revisiting { Survey, shifts_in_reverse }
+import ../bench/revisiting { Sum, Survey, shifts_in_reverse }
 import ./audit { audit }
 import ./model
 import ./samples
@@ -132,6 +132,20 @@ test "a limit is refused if its repeats would take more traffic than the program
   figure = smallest_limit(program)
   expect refusal_of(program, 3 * image) == figure and figure <= 199 * image
   expect fusion.fuse_within(program, figure).after.traffic_bytes <= 997 * image
+}
+
+test "small cutouts of large exposures don't pile up either" {
+  var p = Program(), sum = Sum {}, squares = Sum {}
+  window = Window { top: 0, left: 0, shape: Shape { rows: 64, columns: 64 } }
+  cutouts = List.filled_by(200, _ => {
+    raw = p.input(4096, 4096)
+    p.shift(p.divide(p.emit(:crop(raw, window)), p.sum(p.multiply(raw, raw))), 1, 1)
+  })
+
+  for cutout in cutouts { sum.add(edit p, cutout) }
+  for cutout in reverse cutouts { squares.add(edit p, p.multiply(cutout, cutout)) }
+  for stack in [sum, squares] { p.output(stack.total()) }
+  expect smallest_limit(p) / window.shape.bytes() == 3
 }
 
 // Tries limits from below the figure up to the fused peak, and holds each answer to all the rules.
