@@ -23,12 +23,15 @@ pub fn assign(program: Program, steps: [Value], most_work: Int) -> SideTable<Val
   SideTable.filled_by(casting.facts.items, facts => facts.role)
 }
 
+// A result is needed once if it only goes into one stored result, which is itself computed once.
+type Need = unknown | once_for(Value) | often
+
 data Facts {
   role: Role = :kept,
   readers: Int = 0,
   needs_buffer: Bool = false,  // A reader can't share its loop.
   is_set_apart: Bool = false,
-  is_needed_once: Bool = false,
+  need: Need = :unknown,
 
   // About how many steps it takes to compute from kept results.
   work: Int = 0,
@@ -36,8 +39,8 @@ data Facts {
   // The bytes that a loop reads to get it, counting just its share of an array with other readers.
   read_bytes: Int = 0,
 
-  // The droppable image that a loop reads to get it.
-  source: Value? = none,
+  // The droppable images that a loop reads to get it.
+  sources: List<Value> = [],
 }
 
 type Casting { program: read Program, facts: SideTable<Value, Facts> }
@@ -54,7 +57,7 @@ fn Casting.count_reads(edit self, step: Value) {
 
 fn Casting.choose_role(edit self, step: Value, is_output: SideTable<Value, Bool>, most_work: Int) {
   (operands, shape) = (arrays_read(@program, step), @program.shape(step))
-  source = @single_source(step, operands)
+  sources = @few_sources(step, operands)
   work = @work_from(operands)
 
   // Keeping it in place of an operand costs nothing, and carries on to the end of a stack.
@@ -66,17 +69,27 @@ fn Casting.choose_role(edit self, step: Value, is_output: SideTable<Value, Bool>
   })
 
   readers = @facts[step].readers
-  if is_output[step] or shape == scalar or replaces_kept or work * readers > most_work { return }
+  is_costly = work * readers > most_work and not @is_rescaled_input(step, operands)
+  if is_output[step] or shape == scalar or replaces_kept or is_costly { return }
 
   // Storing a result takes a write and a read, so it may be cheaper not to even if there's room.
   read_bytes = operands.sum(operand => @facts[operand].read_bytes / @facts[operand].readers)
   edit facts = @facts[step]
   facts.work = work
   if facts.needs_buffer or (readers > 1 and read_bytes / 2 >= shape.bytes()) {
-    (facts.role, facts.source) = (:droppable, step)
+    (facts.role, facts.sources) = (:droppable, [step])
   } else {
-    (facts.role, facts.source, facts.read_bytes) = (:transient, source, read_bytes)
+    (facts.role, facts.sources, facts.read_bytes) = (:transient, sources, read_bytes)
   }
+}
+
+// Such as a flat field divided by its mean. However many loops need it, they can as well read the
+// input.
+fn Casting.is_rescaled_input(self, step: Value, operands: [Value]) -> Bool {
+  not @facts[step].needs_buffer
+    and operands.filter(operand => @program.shape(operand) != scalar) is [image]
+    and not @program.is_step(image)
+    and reads_same_pixel(@program, step, image)
 }
 
 // Operands with other readers often come from the same steps, so only the longest of them counts.
@@ -90,31 +103,47 @@ fn Casting.work_from(self, operands: [Value]) -> Int {
   own + common
 }
 
-// A transient stack would need all of its exposures' images at once. So a step takes on the source
-// of just its lightest operand, and any operand with another source is computed beforehand.
-fn Casting.single_source(edit self, step: Value, operands: [Value]) -> Value? {
-  bytes = loop_shape(@program, step).bytes()
-  bearers = operands.filter(operand => {
-    @facts[operand].source is some(image) and @program.shape(image).bytes() >= bytes
-  })
+// A transient stack would need all of its exposures' images at once. So unless one operand already
+// reads every source, all but the lightest are set apart, to be computed beforehand.
+fn Casting.few_sources(edit self, step: Value, operands: [Value]) -> List<Value> {
+  sources = @sources_of(step, operands)
+  if operands.any(operand => @sources_of(step, [operand]).size == sources.size) { return sources }
 
-  source = @facts[try bearers.min_by(operand => @facts[operand].work)].source
+  bearers = operands.filter(operand => not @sources_of(step, [operand]).is_empty())
+  lightest = bearers.min_by(operand => @facts[operand].work)
   for operand in bearers {
     edit facts = @facts[operand]
-    if facts.role is :transient and facts.source != source {
-      (facts.role, facts.source, facts.is_set_apart) = (:droppable, operand, true)
+    if not facts.needs_buffer and operand != lightest {
+      (facts.role, facts.sources, facts.is_set_apart) = (:droppable, [operand], true)
     }
   }
 
-  source
+  @sources_of(step, operands)
+}
+
+// Leaves out what's smaller than the step's loop, such as the totals of rows.
+fn Casting.sources_of(self, step: Value, operands: [Value]) -> List<Value> {
+  bytes = loop_shape(@program, step).bytes()
+  var sources = List<Value>()
+  for operand in operands {
+    for source in @facts[operand].sources {
+      if @program.shape(source).bytes() >= bytes { sources.push_unique(source) }
+    }
+  }
+
+  sources
 }
 
 // Keeps the first links of a stack that's kept, so that they run at their own places in the order.
 fn Casting.keep_running_results(edit self, step: Value) {
-  if @facts[step].is_set_apart and @facts[step].is_needed_once { @facts[step].role = :kept }
-  if @facts[step].role is not :kept and not @facts[step].is_needed_once { return }
+  edit facts = @facts[step]
+  if facts.is_set_apart and facts.need is :once_for(_) { facts.role = :kept }
+
+  is_own_work = facts.role is :kept or (facts.role is :droppable and facts.need is :once_for(_))
+  need: Need = if is_own_work { :once_for(step) } else { facts.need }
   @program.instructions[step].each_operand(operand => {
-    if @facts[operand].readers == 1 { @facts[operand].is_needed_once = true }
+    edit so_far = @facts[operand].need
+    so_far = if so_far is :unknown or so_far == need { need } else { :often }
   })
 }
 

@@ -3,10 +3,12 @@ import ./schedule { needed_steps }
 test "an exposure's images may be computed again, and its totals and its stack may not" {
   var p = Program()
   flat = p.input(4, 4)
-  response = p.divide(flat, p.mean(flat))
-  var sum = p.constant(0.0), expected: List<(Value, Role)> = [(response, :kept)]
+  scaled = p.divide(flat, p.mean(flat))
+  response = p.multiply(scaled, p.input(4, 4))
+  var sum = p.constant(0.0)
+  var expected: List<(Value, Role)> = [(scaled, :transient), (response, :kept)]
   for _ in 0..40 {
-    frame = p.divide(p.input(4, 4), response)
+    frame = p.divide(p.add(p.input(4, 4), scaled), response)
     (total, rows) = (p.sum(frame), p.sum(frame, :each_row))
     centered = p.subtract(p.divide(frame, total), rows)
     shifted = p.shift(centered, 1, 1)
@@ -34,4 +36,18 @@ test role_of_sum {
   2, 16 => :droppable
   8, 16 => :droppable
   9, 16 => :kept
+}
+
+test "a running mean is kept from its start, though each step reads it twice" {
+  var p = Program()
+  var mean = p.input(4, 4), means = List<Value>()
+  for count in 2..=40 {
+    change = p.subtract(p.shift(p.add(p.input(4, 4), p.constant(1.0)), 1, 1), mean)
+    mean = p.add(mean, p.divide(change, p.constant(F32(count))))
+    means.push(mean)
+  }
+
+  p.output(mean)
+  roles = assign(p, needed_steps(p), most_work: each(16, 64, 4_096))
+  expect means.all(value => roles[value] is :kept)
 }

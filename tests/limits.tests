@@ -2,9 +2,11 @@
 
 import fusion { Cost, LimitTooLow, Plan, Program, Shape, Window }
 import random
-import ../bench/revisiting { Sum, Survey, shifts_in_reverse }
+import ../bench/revisiting { Sum, Survey, Work, shifts_in_reverse }
+import ../bench/shuffling { shuffled }
 import ./audit { audit }
 import ./model
+import ./rounds
 import ./samples
 
 const image = 4096 * 4096 * 4
@@ -27,7 +29,7 @@ test "and so does other work that comes back to its images" {
   expect shifts.before.traffic_bytes == 997 * image and shifts.after.peak_bytes == 199 * image
 }
 
-pub fn smallest_limit(program: Program) -> Int {
+fn smallest_limit(program: Program) -> Int {
   _ = fusion.fuse_within(program, -1) catch refusal { return refusal.smallest_limit }
   panic("a negative limit is refused")
 }
@@ -149,7 +151,7 @@ test "small cutouts of large exposures don't pile up either" {
 }
 
 // Tries limits from below the figure up to the fused peak, and holds each answer to all the rules.
-pub fn check_limits(edit rng: random.Rng, program: Program) {
+fn check_limits(edit rng: random.Rng, program: Program) {
   (fused, figure) = (fusion.fuse(program), smallest_limit(program))
   peak = fused.after.peak_bytes
   expect figure <= peak and refusal_of(program, figure - 1) == figure
@@ -179,4 +181,54 @@ test "any program gets a right answer for any limit" (seed: u32) {
   shape = Shape { rows: rng.between(1, 5), columns: rng.between(1, 5) }
   program = samples.program(edit rng, shape, rng.below(150))
   check_limits(edit rng, program)
+}
+
+test "and so does a job that goes over its exposures several times" (seed: u32) {
+  set_time_limit(120s)
+  var rng = random.new(seed)
+  job = rounds.program(edit rng, Shape { rows: 4, columns: 6 }, rng.between(2, 16))
+  program = shuffled(edit rng, job)
+  check_limits(edit rng, program)
+}
+
+test "the figure grows only by the exposures' totals, in any order" (seed: u32, work: Work) {
+  var rng = random.new(seed)
+  exposures = rng.between(5, 120)
+  images = match work {
+    :levelled => 1
+    :opposite_orders => 3
+    :aligned_clipped => 5
+  }
+
+  figure = smallest_limit(shuffled(edit rng, Survey { work, exposures }.by_exposure()))
+  expect images * image <= figure <= images * image + 4 * exposures
+}
+
+fn images_for_drawn_job(seed: Int, exposures: Size) -> Int {
+  var rng = random.new(seed)
+  smallest_limit(rounds.program(edit rng, Shape { rows: 4096, columns: 4096 }, exposures)) / image
+}
+
+test "and a drawn job needs no more images for five times the exposures" {
+  set_time_limit(120s)
+  seeds = List.filled_by(40, seed => seed)
+  expect seeds.filter(seed => images_for_drawn_job(seed, 300) > images_for_drawn_job(seed, 60))
+    == []
+}
+
+test "a higher limit never gives more traffic, until the fused plan fits" {
+  program = Survey { work: each(Work.all), exposures: 30 }.by_stage()
+  traffic = List.filled_by(24, less => within(program, 29 - less).after.traffic_bytes)
+  expect traffic.is_sorted()
+}
+
+test "a program with nearly as many bytes as an Int can count gets an answer" {
+  survey = Survey { work: :aligned_clipped, exposures: 12, rows: 1 << 30 }
+  roomy = Survey { ..survey, columns: 1 << 21 }.by_exposure()
+  expect smallest_limit(roomy) >> 53 == 5 and fusion.fuse_within(roomy, 6 << 53).repeats > 0
+
+  // This one only has room for some of the repeats.
+  full = Survey { ..survey, columns: 1 << 22 }.by_exposure()
+  figure = smallest_limit(full)
+  expect fusion.fuse_within(full, figure).after.peak_bytes == figure
 }
