@@ -33,8 +33,9 @@ data Facts {
   is_set_apart: Bool = false,
   need: Need = :unknown,
 
-  // About how many steps it takes to compute from kept results.
+  // About how many steps it takes to compute from kept results, and how many of those others need.
   work: Int = 0,
+  common_work: Int = 0,
 
   // The bytes that a loop reads to get it, counting just its share of an array with other readers.
   read_bytes: Int = 0,
@@ -58,7 +59,7 @@ fn Casting.count_reads(edit self, step: Value) {
 fn Casting.choose_role(edit self, step: Value, is_output: SideTable<Value, Bool>, most_work: Int) {
   (operands, shape) = (arrays_read(@program, step), @program.shape(step))
   sources = @few_sources(step, operands)
-  work = @work_from(operands)
+  (work, common_work) = @work_from(operands)
 
   // Keeping it in place of an operand costs nothing, and carries on to the end of a stack.
   replaces_kept = operands.any(operand => {
@@ -75,7 +76,7 @@ fn Casting.choose_role(edit self, step: Value, is_output: SideTable<Value, Bool>
   // Storing a result takes a write and a read, so it may be cheaper not to even if there's room.
   read_bytes = operands.sum(operand => @facts[operand].read_bytes / @facts[operand].readers)
   edit facts = @facts[step]
-  facts.work = work
+  (facts.work, facts.common_work) = (work, common_work)
   if facts.needs_buffer or (readers > 1 and read_bytes / 2 >= shape.bytes()) {
     (facts.role, facts.sources) = (:droppable, [step])
   } else {
@@ -93,14 +94,16 @@ fn Casting.is_rescaled_input(self, step: Value, operands: [Value]) -> Bool {
 }
 
 // Operands with other readers often come from the same steps, so only the longest of them counts.
-fn Casting.work_from(self, operands: [Value]) -> Int {
+fn Casting.work_from(self, operands: [Value]) -> (Int, Int) {
   var own = 1, common = 0
   for operand in operands {
     facts = @facts[operand]
-    if facts.readers == 1 { own += facts.work } else { common = max(common, facts.work) }
+    in_common = if facts.readers == 1 { facts.common_work } else { facts.work }
+    own += facts.work - in_common
+    common = max(common, in_common)
   }
 
-  own + common
+  (own + common, common)
 }
 
 // A transient stack would need all of its exposures' images at once. So unless one operand already

@@ -51,3 +51,12 @@ test "a running mean is kept from its start, though each step reads it twice" {
   roles = assign(p, needed_steps(p), most_work: each(16, 64, 4_096))
   expect means.all(value => roles[value] is :kept)
 }
+
+test "work that two operands have in common is counted once" {
+  var p = Program()
+  var image = p.input(4, 4)
+  for _ in 0..20 { image = p.add(image, p.multiply(image, image)) }
+  p.output(p.divide(image, p.sum(image)))
+  expect assign(p, needed_steps(p), most_work: 80)[image] is :transient
+  expect assign(p, needed_steps(p), most_work: 79)[image] is :kept
+}
