@@ -33,9 +33,10 @@ data Facts {
   is_set_apart: Bool = false,
   need: Need = :unknown,
 
-  // About how many steps it takes to compute from kept results, and how many of those others need.
+  // About how many steps it takes to compute from kept results. The second divides each
+  // operand's steps among its readers.
   work: Int = 0,
-  common_work: Int = 0,
+  work_share: Int = 0,
 
   // The bytes that a loop reads to get it, counting just its share of an array with other readers.
   read_bytes: Int = 0,
@@ -59,7 +60,7 @@ fn Casting.count_reads(edit self, step: Value) {
 fn Casting.choose_role(edit self, step: Value, is_output: SideTable<Value, Bool>, most_work: Int) {
   (operands, shape) = (arrays_read(@program, step), @program.shape(step))
   sources = @few_sources(step, operands)
-  (work, common_work) = @work_from(operands)
+  (work, work_share) = @work_from(operands)
 
   // Keeping it in place of an operand costs nothing, and carries on to the end of a stack.
   replaces_kept = operands.any(operand => {
@@ -76,7 +77,7 @@ fn Casting.choose_role(edit self, step: Value, is_output: SideTable<Value, Bool>
   // Storing a result takes a write and a read, so it may be cheaper not to even if there's room.
   read_bytes = operands.sum(operand => @facts[operand].read_bytes / @facts[operand].readers)
   edit facts = @facts[step]
-  (facts.work, facts.common_work) = (work, common_work)
+  (facts.work, facts.work_share) = (work, work_share)
   if facts.needs_buffer or (readers > 1 and read_bytes / 2 >= shape.bytes()) {
     (facts.role, facts.sources) = (:droppable, [step])
   } else {
@@ -93,17 +94,18 @@ fn Casting.is_rescaled_input(self, step: Value, operands: [Value]) -> Bool {
     and reads_same_pixel(@program, step, image)
 }
 
-// Operands with other readers often come from the same steps, so only the longest of them counts.
+// Operands often come from the same steps, so adding up all of their work would be exponential.
+// This returns the step's work, which is at least its longest chain, and its share of that of its
+// operands.
 fn Casting.work_from(self, operands: [Value]) -> (Int, Int) {
-  var own = 1, common = 0
+  var longest = 0, share = 1
   for operand in operands {
     facts = @facts[operand]
-    in_common = if facts.readers == 1 { facts.common_work } else { facts.work }
-    own += facts.work - in_common
-    common = max(common, in_common)
+    longest = max(longest, facts.work)
+    share += facts.work_share.ceil_div(facts.readers)
   }
 
-  (own + common, common)
+  (max(longest + 1, share), share)
 }
 
 // A transient stack would need all of its exposures' images at once. So unless one operand already
