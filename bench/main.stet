@@ -2,12 +2,14 @@
 //
 //   bench stacking  plans both stacking jobs for 3,000 exposures, and runs them on 16
 //   bench plan      plans programs of several kinds
+//   bench limits    plans jobs that need repeats, within several limits
 //   bench fused     runs the survey's fused plan
 //   bench unfused   runs it with a loop for each step
 
 import fusion { Program }
 import ../demo/survey
 import ./programs
+import ./revisiting { Survey, Work }
 import ./stacking { Job }
 import ./staged { Stack }
 
@@ -54,6 +56,16 @@ fn time_stacking() {
   }
 }
 
+fn time_limits(label: Str, program: Program) {
+  image = 4096 * 4096 * 4
+  for images in [6, 8, 100] {
+    start = Clock.monotonic()
+    after = fusion.fuse_within(program, images * image).after
+    Log.line("{label}: planned within {images} images in {milliseconds_since(start)} ms")
+    Console.print("peak {after.peak_bytes / image}, traffic {after.traffic_bytes / image} images")
+  }
+}
+
 fn milliseconds_since(start: MonotonicTime) -> F64 {
   F64((Clock.monotonic() - start).micros() / 100) / 10.0
 }
@@ -74,10 +86,17 @@ fn main() -> u8 {
         time_planning("by stage", Stack { exposures, level: :clipped_mean }.by_stage())
       }
     }
+    ["limits"] => {
+      time_limits("clipped stack", stacking.program(:clipped_stack, 4096, 3_000))
+      for work in Work.all {
+        time_limits("{work} by exposure", Survey { work, exposures: 3_000 }.by_exposure())
+        time_limits("{work} by stage", Survey { work, exposures: 3_000 }.by_stage())
+      }
+    }
     ["fused"] => time_running(true)
     ["unfused"] => time_running(false)
     else => {
-      Log.line("usage: bench stacking | plan | fused | unfused")
+      Log.line("usage: bench stacking | plan | limits | fused | unfused")
       return 2
     }
   }

@@ -2,7 +2,9 @@
 
 import fusion { Program }
 import random
+import ../bench/revisiting { Survey }
 import ../bench/shuffling { shuffled }
+import ../bench/stacking
 import ../bench/staged { Level, Product, Stack }
 
 const image_bytes = 4096 * 4096 * 4
@@ -42,6 +44,16 @@ fn check_growth(level: Level, product: Product) {
   check_time("{level} and {product}, shuffled", shuffled(edit rng, long), limit)
 }
 
+fn check_limited(label: Str, program: Program, images: Int) {
+  for limit in [images * image_bytes, 0] {
+    start = Clock.monotonic()
+    fits = (fusion.fuse_within(program, limit).after.peak_bytes <= limit) catch _ { false }
+    time = Clock.monotonic() - start
+    if fits != (limit > 0) { panic("{label} got the wrong answer for a limit of {limit}") }
+    if time >= 10s { panic("{label} took {time} with a limit of {limit}") }
+  }
+}
+
 fn main() {
   for level in [Level.mean, :clipped_mean] {
     for product in Product.all { check_growth(level, product) }
@@ -50,4 +62,8 @@ fn main() {
   stack = Stack { exposures: 3_000, level: :clipped_mean }
   check_clipped_stack("the clipped stack by exposure", stack.by_exposure())
   check_clipped_stack("the clipped stack by stage", stack.by_stage())
+
+  check_limited("the benchmark's clipped stack", stacking.program(:clipped_stack, 4096, 3_000), 4)
+  aligned = Survey { work: :aligned_clipped, exposures: 3_000 }
+  check_limited("the aligned clipped stack", aligned.by_exposure(), 8)
 }
