@@ -57,6 +57,12 @@ pub fn fuse(program: Program) -> Plan {
 // otherwise one that may drop results and compute them again. Its traffic is never higher than the
 // program's. A refusal gives the smallest limit that's accepted for this program.
 pub fn fuse_within(program: Program, limit_bytes: Int) -> Plan fails LimitTooLow {
+  claim if succeeds {
+    result.after.peak_bytes <= limit_bytes
+      and plans.computes(program, result.loops, result.buffers, result.outputs)
+      and baseline.is_cost_of(program, schedule.needed_steps(program), result.before)
+  }
+
   limits.fit(program, fuse(program), limit_bytes)
 }
 

@@ -15,6 +15,16 @@ pub LimitTooLow is Shown {
 
 // Takes the program's fused plan, and returns that if it fits.
 pub fn fit(program: Program, take fused: Plan, limit: Int) -> Plan fails LimitTooLow {
+  proved require plans.computes(program, fused.loops, fused.buffers, fused.outputs)
+  claim if fused.after.peak_bytes <= limit { succeeds and identical(result, fused) }
+  claim if succeeds {
+    result.after.peak_bytes <= limit
+      and result.before == fused.before
+      and plans.computes(program, result.loops, result.buffers, result.outputs)
+  }
+
+  claim if fails LimitTooLow { smallest_limit } { limit < smallest_limit <= fused.after.peak_bytes }
+
   if fused.after.peak_bytes <= limit { return fused }
 
   search = Search(program, fused)
@@ -28,6 +38,20 @@ pub fn fit(program: Program, take fused: Plan, limit: Int) -> Plan fails LimitTo
 
 // Returns the position of the cost with the least traffic, of those that fit.
 fn choose(costs: [Cost], fused_peak: Int, limit: Int) -> Size fails LimitTooLow {
+  claim succeeds == costs.any(cost => cost.peak_bytes <= limit)
+  claim if succeeds {
+    costs.get(result) is some(chosen) and chosen.peak_bytes <= limit and every cost in costs {
+      if cost.peak_bytes <= limit { chosen.traffic_bytes <= cost.traffic_bytes }
+    }
+  }
+
+  // The figure is the lowest of all the peaks, so it's the same for every limit.
+  claim if fails LimitTooLow { smallest_limit: figure } {
+    figure <= fused_peak
+      and costs.all(cost => figure <= cost.peak_bytes)
+      and (figure == fused_peak or costs.any(cost => figure == cost.peak_bytes))
+  }
+
   var best: Size? = none, smallest_limit = fused_peak
   for at, cost in costs {
     smallest_limit = min(smallest_limit, cost.peak_bytes)

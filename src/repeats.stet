@@ -50,11 +50,17 @@ pub fn check_totals(program: Program, loops: [Loop]) -> Bool {
   claim if result { has_single_totals(program, loops) }
 
   var is_done = SideTable<Value, Bool>.filled(program.instructions, false)
-  for code in loops {
+  for index, code in loops {
+    invariant has_single_totals(program, loops[..index])
+    invariant every earlier in 0..index {
+      every step in loops[earlier].steps { is_done.get(step) == true }
+    }
+
     for step in code.steps {
       if is_done[step] and program.instructions[step] is :total(_, :whole_image, _) { return false }
-      is_done[step] = true
     }
+
+    for step in code.steps { is_done[step] = true }
   }
 
   true

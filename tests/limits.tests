@@ -170,6 +170,7 @@ fn check_limits(edit rng: random.Rng, program: Program) {
 
     listed = plan.loops.flat_map(code => copy code.steps)
     expect Set.of(listed) == Set.of(needed) and plan.repeats == listed.size - needed.size
+    expect plan.loops.all(code => Set.of(code.steps).size == code.steps.size)
     totals = listed.filter(step => program.instructions[step] is :total(_, :whole_image, _))
     expect Set.of(totals).size == totals.size
   }
