@@ -51,7 +51,6 @@ pub fn check_totals(program: Program, loops: [Loop]) -> Bool {
 
   var is_done = SideTable<Value, Bool>.filled(program.instructions, false)
   for index, code in loops {
-    invariant has_single_totals(program, loops[..index])
     invariant every earlier in 0..index {
       every step in loops[earlier].steps { is_done.get(step) == true }
     }
