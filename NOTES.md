@@ -24,7 +24,8 @@ None.
 - If the fused plan fits a limit, that's the plan, even if repeats would have less traffic. A peak equal to the limit fits.
 - Otherwise any step may be repeated, with the same operation, operands and number, except a total of a whole image. A step that's computed three times is two repeats.
 - A refusal gives the smallest limit that's accepted. That depends only on the program, and is never above the fused peak. Every limit from it upward is accepted, and every one below it is refused.
-- That figure doesn't grow with the number of exposures, apart from their totals, if each can be rebuilt from its inputs in a few steps.
+- That figure doesn't grow with the number of exposures, apart from their totals, if each can be rebuilt from its inputs in a few steps. Rule 6 comes first, and README.md says what can't be made small.
+- A plan isn't offered if the program's bytes, with its repeats written out, would no longer fit in an Int.
 - Below the fused peak, spare memory is used to save traffic, and a higher limit never gives more traffic.
 - Without a limit, memory comes before traffic. A merge is refused if it would add more than half of an array to the peak.
 - Without a limit, loops that share no array aren't merged, since that saves nothing.

@@ -2,7 +2,8 @@
 
 A Stet package that merges whole-image operations into shared loops and reuses dead buffers, so a
 long calculation needs few full-size temporaries. It takes array bytecode, and returns loop code and
-a buffer plan, with the memory traffic and peak bytes before and after.
+a buffer plan, with the memory traffic and peak bytes before and after. Given a memory limit, it can
+also compute results again instead of holding them.
 
 ## Using it
 
@@ -97,7 +98,7 @@ memory, `fuse` finishes with each exposure before it begins the next. So 1,000 e
 calibrated, shifted and stacked a stage at a time need 2 images, and not 1,001. No addition is
 regrouped, values keep their numbers, and `before` and `unfused` describe the program as you wrote it.
 
-Nothing is computed twice, so some work **still needs an image for every exposure:**
+`fuse` computes nothing twice, so without a limit some work **still needs an image for every exposure:**
 - Each calibrated image is used again after something that needs them all, such as the average of
   their means, or the per-pixel mean and spread that a clipped stack compares them with.
 - Two stacks take the same images in different orders.
@@ -119,12 +120,86 @@ are by one more image. These are for shuffled random jobs of up to four stacks:
 If each exposure is given quite different work, it's about 2%, and a miss can be much larger. Writing
 such a job an exposure at a time avoids that, since a new order is never used at a higher peak.
 
+## Planning within a limit
+
+`fusion.fuse_within` takes a limit in bytes, and returns a plan whose peak is no higher. Otherwise it
+fails with `LimitTooLow`, which gives the smallest limit that it accepts for that program.
+
+```stet
+import sky/fusion { Program }
+
+fn main() {
+  // Scales 1,000 exposures to the average of their means, and adds them up.
+  var program = Program()
+  (dark, flat) = (program.input(4096, 4096), program.input(4096, 4096))
+  raws = List.filled_by(1_000, _ => program.input(4096, 4096))
+  frames = raws.map(raw => program.divide(program.subtract(raw, dark), flat))
+  means = frames.map(frame => program.mean(frame))
+
+  var total = program.constant(0.0), stack = program.constant(0.0)
+  for mean in means { total = program.add(total, mean) }
+  level = program.divide(total, program.constant(1_000.0))
+  for at, frame in frames {
+    stack = program.add(stack, program.multiply(frame, program.divide(level, means[at])))
+  }
+
+  program.output(stack)
+
+  for limit in [100_000_000_000, 200_000_000, 50_000_000] {
+    plan = fusion.fuse_within(program, limit) catch refusal {
+      Console.print("ask for a machine with {refusal.smallest_limit.with_commas()} bytes to spare")
+      continue
+    }
+
+    Console.print("peak {plan.after.peak_bytes.with_commas()} bytes, {plan.repeats} repeats")
+  }
+}
+```
+
+It prints:
+
+```
+peak 67,108,868,000 bytes, 0 repeats
+peak 67,112,864 bytes, 2000 repeats
+ask for a machine with 67,112,864 bytes to spare
+```
+
+The limit is on the peak, so **leave room for your inputs,** and for `run`'s registers (see Speed).
+
+If the plan from `fuse` fits, you get that one. Otherwise results may be dropped and computed again,
+except for totals of a whole image. A repeated step is listed under its own number in each loop that
+computes it. `plan.repeats` counts the extra times, and `plan.after` includes their traffic.
+
+Spare memory is used to work on several exposures in one loop, and to hold some of them for later.
+These are in images, for 200 exposures of the jobs in [bench/revisiting.stet](bench/revisiting.stet):
+
+| Job | Fused peak | Smallest limit | Traffic at that | Within 8 | Within 100 |
+|-|-|-|-|-|-|
+| Levelled stack | 200 | 1, and the totals | 405 | 405 | 405 |
+| Aligned clipped stack | 200 | 5, and the totals | 5,411 | 3,147 | 1,702 |
+| Two stacks in opposite orders | 201 | 3, and the totals | 2,990 | 1,703 | 1,228 |
+
+The smallest limit is the least that this planner finds. Some work **still can't be made small:**
+- Outputs are held to the end, so an image among them for each exposure needs room for them all.
+- Repeats can't take the traffic above `before`. 200 shifts of one image, added from last to first,
+  need 25 images. Many filters on each exposure are costly too, and more so with many rounds. A
+  clipped stack of 200 needs 6 images with three filters, 10 with six, and 79 with ten. With six
+  filters and five rounds of clipping, it needs 66.
+- A stack, or a result that many exposures share, is held until the last repeat that needs it. So is
+  each total of a whole image. Adding in pairs needs an image or more for each level.
+- So is a result that takes thousands of steps to rebuild, counted once for each step that reads it.
+  If each exposure has one of those, they pile up.
+
 ## What you can rely on
 
 **Proved,** for every program:
 - `plan.after` is exact. Its peak is the most that the plan's buffers hold during any loop, and its
   traffic is what the loop code reads and writes, counted as [NOTES.md](NOTES.md) says.
 - So is `plan.before`, for just the steps that an output needs, each with its own loop and array.
+- `fuse_within` returns exactly the plan from `fuse` if that fits. A refusal's figure is at most that
+  plan's peak. No limit from the figure upward is refused, and no lower one is accepted or gets a
+  different figure.
+- `plan.repeats` is how many more steps the loops list than `before` has.
 - `allocations()` lists each buffer once, before its first loop. `releases()` lists each once, after
   its last, and leaves out the outputs. No two outputs share a buffer.
 - `run` refuses inputs only if their number or a size is wrong, and then always. As it starts each
@@ -136,8 +211,10 @@ such a job an exposure at a time avoids that, since a new order is never used at
 - A call that's refused leaves the program as it was, and no instruction depends on itself or on a
   later one.
 
-**Checked on every call,** by checks that are proved to let no violation through. `fuse` and
-`unfused` panic instead of returning a plan that breaks one of these, in whatever order its loops run:
+**Checked on every call,** by checks that are proved to let no violation through. `fuse`,
+`fuse_within` and `unfused` panic instead of returning a plan that breaks one of these, in whatever
+order its loops run. Pixels are checked against your own program, and for the rules about order and
+buffers, each repeat counts as a step of its own.
 - The loop code gives each output exactly the pixels that the bytecode does, whatever the inputs are
   and whatever a new buffer happens to hold. So fusing doesn't change a pixel. That's bit for bit,
   with every NaN alike, for loops that run a pixel at a time as
@@ -149,7 +226,8 @@ such a job an exposure at a time avoids that, since a new order is never used at
 - A total, or a neighboring pixel, is read only after the loop that computes it has ended.
 - Each output, and each result that a later loop reads, has a buffer of its size, which isn't freed
   or overwritten while it's needed.
-- The peak and the traffic are no higher after than before.
+- The peak and the traffic are no higher after than before, and the peak is within any limit.
+- A plan with repeats never has a total of a whole image in two loops.
 
 **Only tested,** mostly on random programs:
 - Those checks never fail, and nothing else panics or runs forever.
@@ -161,7 +239,10 @@ such a job an exposure at a time avoids that, since a new order is never used at
   magnitudes that are a little short.
 - The memory that a run really takes is close to the reported peak, which
   [test/memory.stet](test/memory.stet) measures.
-- A fused plan has no step that isn't needed, and no statement reads the register that it sets.
+- A plan has no step that isn't needed, no loop computes a step twice, and no statement reads the
+  register that it sets. `fuse` and `unfused` report no repeats.
+- How small a limit is accepted, and how much traffic spare memory saves. Below the fused peak, a
+  higher limit never gives more traffic. The fused plan itself may have more than one with repeats.
 - Merging makes exactly the same choices as its plain version, which is kept in tests/, unless
   it gives up on distant merges.
 - How much gets fused, and how much reordering saves. Both are greedy, so a plan isn't always the best
@@ -190,8 +271,12 @@ other averages each pixel without its outliers.
   with a clipped sky level, or 0.6 in a random order, and 1.4 for 24,000, which is a million steps.
 - Planning is quadratic or worse when many arrays are each read far apart in any order, as in work
   that needs an image for every exposure. For 10,000 exposures that are each read twice, that's from
-  0.2 to 8 seconds. In a random order, 3,000 take up to 4. The slowest random program of 20,000 steps
+  0.2 to 8 seconds. In a random order, 3,000 take up to 7. The slowest random program of 20,000 steps
   that was tried took 17.
+- `fuse_within` begins with `fuse`, so it's as slow as that on such work. If that plan doesn't fit,
+  searching adds about 0.3 seconds for 3,000 exposures, and a few seconds for a million steps. The
+  aligned clipped stack of 3,000 takes 0.4 seconds in all, or 2 if it's written a stage at a time,
+  and up to 7 in a random order. 70,000 take a minute or two, and about 2 GB. `bench limits` times it.
 - About one sum in a hundred is too close to call, as are most that cancel to nearly 0. Each is added
   up again on one core, which takes about 10 ms for an image of that size. It's more likely in a loop
   with hundreds of totals, whose pixels are shared out in larger parts.
