@@ -276,7 +276,7 @@ other averages each pixel without its outliers.
 - `fuse_within` begins with `fuse`, so it's as slow as that on such work. If that plan doesn't fit,
   searching adds about 0.3 seconds for 3,000 exposures, and a few seconds for a million steps. The
   aligned clipped stack of 3,000 takes 0.4 seconds in all, or 2 if it's written a stage at a time,
-  and up to 7 in a random order. 70,000 take a minute or two, and about 2 GB. `bench limits` times it.
+  and up to 7 in a random order. 70,000 take a minute or two.
 - About one sum in a hundred is too close to call, as are most that cancel to nearly 0. Each is added
   up again on one core, which takes about 10 ms for an image of that size. It's more likely in a loop
   with hundreds of totals, whose pixels are shared out in larger parts.
