@@ -4,23 +4,26 @@
 None.
 
 ## Rules that must always hold
-1. Fusing, reordering and repeating never change a pixel of my results, or which output is which, whatever my limit.
+1. Fusing, reordering, repeating and leaving out twins never change a pixel of my results, or which output is which, whatever my limit.
 2. Steps share a loop only if they pass over the same shape, and no loop waits for itself or for a later one.
 3. In whatever order the loops run, nothing reads a total, or a neighboring pixel, before the loop that computes it has ended.
 4. In whatever order the loops run, no buffer is overwritten or freed while its contents are needed, even if only by a later repeat.
 5. The reported peak is exactly the most that the plan's buffers hold at once, and the reported traffic is exact too, with every repeat's reads and writes.
 6. No plan costs me more memory or more traffic than I started with.
 7. A plan never holds more than my limit.
+8. The steps that a plan's loops list are exactly as many as "before" has, less those that it reports left out, plus its repeats.
 
 ## Other rules
 - The inputs don't count toward the peak. They belong to the caller, and a plan never writes to them or frees them.
-- "Before" is one loop and one new array for each step, in the order written, with each array freed after its last use. `unfused` is that plan.
+- "Before" is one loop and one new array for each step, twins and all, in the order written, with each array freed after its last use. `unfused` is that plan.
 - Where each exposure is worked on alone, and then added into stacks that take the exposures in the same order, the aim is a peak at most one image above that of merging the same work written an exposure at a time, in whatever order the instructions and outputs were added. It's enough that nearly every job meets it, and README.md gives the misses. There's to be no way to mark exposures.
-- Reordering computes each needed step once, from the same operands, and doesn't regroup additions. Inputs, outputs and values keep their numbers.
+- Reordering computes each step that stays once, from the same operands or their twins, and doesn't regroup additions. Inputs, outputs and values keep their numbers.
 - Without a limit, a new order is used only if it lowers the peak by more than half an image, and its traffic may then be higher. An image is the size of result that accounts for the most bytes.
 - Planning gives up on the distant merges of a long program's own order, if a new order holds a quarter as much or less before merging. The new order is then used unless its peak is higher.
-- A step that no output needs is dropped, and doesn't count before or after.
-- Without a limit, nothing is computed twice.
+- A step that no output needs is dropped. It doesn't count before, after or as left out, and is no one's twin.
+- Two steps are twins if they have the same operation, the same taps, window or span, and the same operands in the same order. Operands that are twins count as the same, and so do constants and weights with the same bits. Two inputs never do.
+- Twins are left out with or without a limit, though not every one has to go. One that's left out is in no loop, and its readers use an earlier twin's result. One that stays isn't a repeat.
+- Without a limit, no step is repeated.
 - If the fused plan fits a limit, that's the plan, even if repeats would have less traffic. A peak equal to the limit fits.
 - Otherwise any step may be repeated, with the same operation, operands and number, except a total of a whole image. A step that's computed three times is two repeats.
 - A refusal gives the smallest limit that's accepted. That depends only on the program, and is never above the fused peak. Every limit from it upward is accepted, and every one below it is refused.
