@@ -3,11 +3,13 @@
 //   bench stacking  plans both stacking jobs for 3,000 exposures, and runs them on 16
 //   bench plan      plans programs of several kinds
 //   bench limits    plans jobs that need repeats, within several limits
+//   bench twins     plans jobs whose helpers ask for the same thing many times
 //   bench fused     runs the survey's fused plan
 //   bench unfused   runs it with a loop for each step
 
 import fusion { Program }
 import ../demo/survey
+import ./helpers { Recipe }
 import ./programs
 import ./revisiting { Survey, Work }
 import ./stacking { Job }
@@ -93,10 +95,15 @@ fn main() -> u8 {
         time_limits("{work} by stage", Survey { work, exposures: 3_000 }.by_stage())
       }
     }
+    ["twins"] => for recipe in Recipe.all {
+      program = helpers.program(recipe, 4096, 3_000)
+      time_planning(recipe.name, program)
+      time_limits(recipe.name, program)
+    }
     ["fused"] => time_running(true)
     ["unfused"] => time_running(false)
     else => {
-      Log.line("usage: bench stacking | plan | limits | fused | unfused")
+      Log.line("usage: bench stacking | plan | limits | twins | fused | unfused")
       return 2
     }
   }

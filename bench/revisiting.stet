@@ -42,7 +42,7 @@ pub fn Survey.by_exposure(self) -> Program {
 // Each step comes as soon as its operands allow, so all the exposures go through it together.
 pub fn Survey.by_stage(self) -> Program { shuffling.with_waits(@by_exposure(), () => 1.0) }
 
-fn levelled_sum(edit p: Program, images: [Value], means: [Value], level: Value) -> Value {
+pub fn levelled_sum(edit p: Program, images: [Value], means: [Value], level: Value) -> Value {
   var sum = Sum {}
   for at, image in images {
     sum.add(edit p, p.multiply(image, p.divide(level, means[at])))

@@ -48,7 +48,7 @@ fn sky_level(edit p: Program, frame: Value) -> Value {
   level
 }
 
-fn blur(edit p: Program, image: Value) -> Value {
+pub fn blur(edit p: Program, image: Value) -> Value {
   weights: List<(i32, F32)> = [(-2, 0.0625), (-1, 0.25), (0, 0.375), (1, 0.25), (2, 0.0625)]
   across = p.emit(:filter(image, weights.map(((right, weight)) => Tap { down: 0, right, weight })))
   p.emit(:filter(across, weights.map(((down, weight)) => Tap { down, right: 0, weight })))
