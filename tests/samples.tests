@@ -21,6 +21,32 @@ pub fn program(edit rng: Rng, shape: Shape, length: Size) -> Program {
   result
 }
 
+// Writes some of such a program's instructions several times. Each reader takes any of the copies.
+pub fn with_twins(edit rng: Rng, shape: Shape, length: Size) -> Program {
+  plain = program(edit rng, shape, length)
+  most_copies = pick(edit rng, [2, 3, 8])
+  var result = Program(), copies = List<List<Value>>()
+  for instruction in plain.instructions {
+    count = if instruction is :input(_) { 1 } else { rng.between(1, most_copies) }
+    written = List.filled_by(count, _ => {
+      result.emit(instruction.with_operands(operand => pick(edit rng, copies[Int(operand)])))
+    })
+
+    copies.push(written)
+  }
+
+  for output in plain.outputs {
+    twins = copies[Int(output)]
+    if rng.chance(0.5) {
+      result.output(result.add(twins[0], twins[twins.size - 1]))
+    } else {
+      for twin in reverse twins.last_items(2) { result.output(twin) }
+    }
+  }
+
+  result
+}
+
 pub fn inputs(edit rng: Rng, program: Program) -> List<List<F32>> {
   program.inputs.map(input => List.filled_by(program.shape(input).pixels(), _ => number(edit rng)))
 }
