@@ -245,7 +245,7 @@ fn Content.shape(self, program: Program) -> Shape? {
 }
 
 // Weights are compared by their bits, since one may be NaN.
-fn are_same_taps(a: [Tap], b: [Tap]) -> Bool {
+pub fn are_same_taps(a: [Tap], b: [Tap]) -> Bool {
   claim if result { identical(a, b) }
 
   a.size == b.size and every at in 0..a.size {
