@@ -6,11 +6,11 @@ import ./src/baseline
 import ./src/buffers
 import ./src/bytecode
 import ./src/cost
+import ./src/fusing { Fused }
 import ./src/limits
 import ./src/listing as printing
 import ./src/loop_code
 import ./src/plan as plans
-import ./src/planner
 import ./src/runner
 import ./src/schedule
 
@@ -43,14 +43,14 @@ pub type Register = loop_code.Register
 pub type Array = loop_code.Array
 pub type Place = loop_code.Place
 
-// Merges the program's steps into shared loops, runs them in another order if that saves memory,
-// and reuses dead buffers. The plan's traffic and peak are never higher than the program's.
+// Leaves out steps whose results it already has, merges the rest into shared loops, runs them in
+// another order if that saves memory, and reuses dead buffers. The plan's traffic and peak are
+// never higher than the program's.
 pub fn fuse(program: Program) -> Plan {
   claim plans.computes(program, result.loops, result.buffers, result.outputs)
   claim baseline.is_cost_of(program, schedule.needed_steps(program), result.before)
 
-  (merged, before) = planner.best_schedule(program)
-  plans.assemble(program, merged, buffers.with_reuse(program, merged), before)
+  Fused(program).best()
 }
 
 // Returns a plan whose peak is at most `limit_bytes`. That's the one from `fuse` if it fits, and

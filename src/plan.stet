@@ -26,10 +26,13 @@ pub type Plan {
   pub readonly before: Cost,
   pub readonly after: Cost,
 
+  // How many steps aren't computed, because an earlier twin's result is used instead.
+  pub readonly left_out: Size,
+
   // How many times a step is computed again. One that's computed three times counts as two.
   pub readonly repeats: Size,
 }
-  claim @before.loops + @repeats == @loops.sum(code => Int(code.steps.size))
+  claim @before.loops - @left_out + @repeats == @loops.sum(code => Int(code.steps.size))
   claim cost.is_cost_of(@loops, @buffers, @after)
   claim @after.peak_bytes <= @before.peak_bytes and @after.traffic_bytes <= @before.traffic_bytes
 
@@ -149,7 +152,26 @@ fn measured(
 
   inputs = program.inputs.map(input => program.shape(input))
   listed = loops.sum(code => Int(code.steps.size))
-  Plan { inputs, loops, buffers: planned, outputs, before, after, repeats: listed - before.loops }
+  different = count_different_steps(program, loops)
+  Plan {
+    inputs,
+    loops,
+    buffers: planned,
+    outputs,
+    before,
+    after,
+    left_out: before.loops - different,
+    repeats: listed - different,
+  }
+}
+
+fn count_different_steps(program: Program, loops: [Loop]) -> Size {
+  var is_listed = SideTable<Value, Bool>.filled(program.instructions, false)
+  for code in loops {
+    for step in code.steps { is_listed[step] = true }
+  }
+
+  is_listed.items.count(is_marked => is_marked)
 }
 
 fn check_proposal(program: Program, schedule: Schedule, placement: Placement) {

@@ -14,7 +14,7 @@ pub fn best_schedule(program: Program) -> (Schedule, Cost) {
   claim baseline.is_cost_of(program, needed_steps(program), result.1)
 
   steps = needed_steps(program)
-  image_bytes = usual_bytes(steps, step => program.shape(step).bytes())
+  image_bytes = image_bytes_of(program, steps)
 
   // An image more or less is within what merging itself may change.
   proposal = reordering.propose(program, steps, margin: image_bytes + image_bytes / 2)
@@ -29,6 +29,10 @@ pub fn best_schedule(program: Program) -> (Schedule, Cost) {
   }
 
   (own.schedule, own.before)
+}
+
+pub fn image_bytes_of(program: Program, steps: [Value]) -> Int {
+  usual_bytes(steps, step => program.shape(step).bytes())
 }
 
 // The size of an image, which is the size of array that accounts for the most bytes.

@@ -1,6 +1,7 @@
 import random
 import ./bytecode { Instruction, Shape, Tap }
 import ./schedule { needed_steps }
+import ../tests/model
 import ../tests/samples
 
 // Values 0 and 1 are inputs, 2 and 3 are twins, and the rest are constants.
@@ -63,16 +64,7 @@ test "it finds the same twins as comparing every pair does" (seed: u32) {
   var rng = random.new(seed)
   program = samples.with_twins(edit rng, Shape { rows: 2, columns: 3 }, rng.below(60))
   steps = needed_steps(program)
-
-  // The samples have no NaN or -0, so `==` compares their bits.
-  var firsts = List<Value>(), forms = List<Instruction?>()
-  for at, instruction in program.instructions {
-    form = instruction.with_operands(operand => firsts[Int(operand)])
-    counts = instruction is :constant(_) or steps.has(Value(at))
-    firsts.push(Value(if counts { forms.find(form) else at } else { at }))
-    forms.push(if counts { form } else { none })
-  }
-
+  firsts = model.earliest_twins(program, steps)
   match find(program, steps) {
     some(found) => expect found.items == firsts and steps.any(step => found[step] != step)
     none => expect steps.all(step => firsts[Int(step)] == step)

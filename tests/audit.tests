@@ -1,7 +1,9 @@
 // Reads random programs' plans as a code generator would, and holds them to the package's rules.
 
-import fusion { Array, Cost, Expression, Loop, Plan, Shape }
+import fusion { Array, Cost, Expression, Loop, Plan, Program, Shape }
 import random
+import ../src/fusing { Fused }
+import ./model
 import ./samples
 
 // Walks through the loop code, and returns what it really costs.
@@ -54,6 +56,18 @@ pub fn audit(plan: Plan) -> Cost {
   Cost { loops: plan.loops.size, traffic_bytes, peak_bytes }
 }
 
+// The loops list just the steps that an output needs, apart from twins of earlier ones, and the
+// plan counts those and its repeats.
+pub fn check_steps(program: Program, plan: Plan) {
+  needed = fusion.unfused(program).loops.map(code => code.steps[0])
+  listed = plan.loops.flat_map(code => copy code.steps)
+  (different, firsts) = (Set.of(listed), model.earliest_twins(program, needed))
+  missing = needed.filter(step => not different.has(step))
+  expect Set.of(needed).has_all(different) and missing.all(step => firsts[Int(step)] < step)
+  expect plan.left_out == missing.size and plan.repeats == listed.size - different.size
+  expect listed.size == plan.before.loops - plan.left_out + plan.repeats
+}
+
 fn registers_read(expression: Expression) -> List<Size> {
   match expression {
     :load(_) | :crop(_, _) | :filter(_, _) => []
@@ -91,8 +105,9 @@ test "a plan uses its buffers safely, and costs what it reports" (seed: u32) {
     (unfused, fused) = (fusion.unfused(program), fusion.fuse(program))
     expect audit(unfused) == unfused.after and unfused.after == fused.before
     expect audit(fused) == fused.after
-    expect fused.repeats == 0 and unfused.repeats == 0
-    expect fused.loops.flat_map(code => copy code.steps).sorted()
+    expect fused.repeats == 0 and unfused.repeats == 0 and unfused.left_out == 0
+    check_steps(program, fused)
+    expect Fused(program).whole.loops.flat_map(code => copy code.steps).sorted()
       == unfused.loops.map(code => code.steps[0])
     expect fused.after.peak_bytes <= fused.before.peak_bytes
     expect fused.after.traffic_bytes <= fused.before.traffic_bytes

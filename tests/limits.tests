@@ -4,7 +4,7 @@ import fusion { Cost, LimitTooLow, Plan, Program, Shape, Window }
 import random
 import ../bench/revisiting { Sum, Survey, Work, shifts_in_reverse }
 import ../bench/shuffling { shuffled }
-import ./audit { audit }
+import ./audit { audit, check_steps }
 import ./model
 import ./rounds
 import ./samples
@@ -159,7 +159,6 @@ fn check_limits(edit rng: random.Rng, program: Program) {
   if figure == peak { return }
 
   inputs = samples.odd_inputs(edit rng, program)
-  needed = fused.loops.flat_map(code => copy code.steps).sorted()
   var traffic = fused.before.traffic_bytes
   for limit in [figure, rng.between(figure, peak - 1), peak - 1] {
     plan = fusion.fuse_within(program, limit)
@@ -168,8 +167,8 @@ fn check_limits(edit rng: random.Rng, program: Program) {
     expect model.bits(fusion.run(plan, inputs)) == model.bits(model.outputs(program, inputs))
     traffic = plan.after.traffic_bytes
 
+    check_steps(program, plan)
     listed = plan.loops.flat_map(code => copy code.steps)
-    expect Set.of(listed) == Set.of(needed) and plan.repeats == listed.size - needed.size
     expect plan.loops.all(code => Set.of(code.steps).size == code.steps.size)
     totals = listed.filter(step => program.instructions[step] is :total(_, :whole_image, _))
     expect Set.of(totals).size == totals.size

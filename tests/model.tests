@@ -1,7 +1,7 @@
 // What the bytecode means, worked out a whole array at a time. It knows nothing of loops or
 // buffers.
 
-import fusion { Binary, Program, Shape, Total, Unary }
+import fusion { Binary, Instruction, Program, Shape, Total, Unary, Value }
 
 type Image = List<List<F32>>
 
@@ -38,6 +38,20 @@ pub fn outputs(program: Program, inputs: [List<F32>]) -> List<List<F32>> {
   }
 
   program.outputs.map(output => flatten(images[Int(output)]))
+}
+
+// Takes the steps that an output needs, and compares every pair. Drawn programs have no constant or
+// weight that's NaN or -0, so `==` compares their bits.
+pub fn earliest_twins(program: Program, steps: [Value]) -> List<Value> {
+  var firsts = List<Value>(), forms = List<Instruction?>()
+  for at, instruction in program.instructions {
+    form = instruction.with_operands(operand => firsts[Int(operand)])
+    may_have_twins = instruction is :constant(_) or steps.has(Value(at))
+    firsts.push(Value(if may_have_twins { forms.find(form) else at } else { at }))
+    forms.push(if may_have_twins { form } else { none })
+  }
+
+  firsts
 }
 
 // Lets results be compared exactly, with every NaN alike.

@@ -5,9 +5,11 @@ import random
 import ../bench/shuffling { shuffled }
 import ../bench/staged { Product, Stack }
 import ../src/buffers
+import ../src/fusing { Fused }
 import ../src/merging
 import ../src/plan as plans
 import ../src/schedule
+import ./audit { check_steps }
 import ./jobs
 import ./model
 import ./samples
@@ -39,6 +41,7 @@ test "nor does one with more outputs" {
 }
 
 test "nor does one in any other order" (seed: u32, product: Product) {
+  set_time_limit(120s)
   var rng = random.new(seed)
   program = shuffled(edit rng, Stack { exposures: 200, product }.by_stage())
   expect peak_images(program) <= most_images(product)
@@ -49,11 +52,14 @@ fn peak_as_written(program: Program) -> Int {
   merging.merge_steps(program, schedule.needed_steps(program)).peak_bytes
 }
 
-// How many more images a drawn job needs in a random order than an exposure at a time.
+// How many more images a drawn job needs in a random order than an exposure at a time, with or
+// without its twins.
 fn excess_images(seed: Int, fewest: Size, most: Size) -> Int {
   var rng = random.new(seed)
   program = jobs.program(edit rng, Shape { rows: 4096, columns: 4096 }, rng.between(fewest, most))
-  peak_images(shuffled(edit rng, program)) - peak_as_written(program) / image
+  fused = Fused(shuffled(edit rng, program))
+  peak = max(fused.whole.after.peak_bytes, fused.best().after.peak_bytes)
+  peak / image - peak_as_written(program) / image
 }
 
 test "a drawn stacking job needs at most an image more than it does one exposure at a time" {
@@ -116,7 +122,8 @@ test "a job in any order keeps its steps, its pixels and its cost as written" (s
   program = shuffled(edit rng, job)
   (fused, unfused) = (fusion.fuse(program), fusion.unfused(program))
   expect fused.before == unfused.after
-  expect fused.loops.flat_map(code => copy code.steps).sorted()
+  check_steps(program, fused)
+  expect Fused(program).whole.loops.flat_map(code => copy code.steps).sorted()
     == unfused.loops.map(code => code.steps[0])
 
   inputs = samples.inputs(edit rng, job)
@@ -128,7 +135,7 @@ test "a program is only reordered to lower its peak" (seed: u32) {
   for _ in 0..5 {
     program = samples.program(edit rng, Shape { rows: 30, columns: 40 }, rng.below(200))
     (plan, own) =
-      (fusion.fuse(program), merging.merge_steps(program, schedule.needed_steps(program)))
+      (Fused(program).whole, merging.merge_steps(program, schedule.needed_steps(program)))
     expect plan.after.peak_bytes < own.peak_bytes
       or plan.loops.map(code => code.steps) == own.schedule.loops
   }

@@ -1,17 +1,118 @@
 // Programs that have the same step more than once.
 
-import fusion
+import fusion { Cost, Instruction, Plan, Program, Shape, Tap, Value, Window }
+import random
 import ../bench/helpers
+import ../src/fusing { Fused }
+import ./audit { audit, check_steps }
+import ./model
+import ./samples
 
 const image = 4096 * 4096 * 4
 
-test "a helper that's called for every exposure is run for every one" {
-  plan = fusion.fuse(helpers.program(:plain, 4096, 200))
-  expect (plan.before.loops, plan.before.traffic_bytes) == (1_599, 214_547_041_408)
-  expect plan.after.traffic_bytes / image == 1_795
+// A raw exposure, a dark frame and a flat field.
+const pixels: List<List<F32>> = [
+  [3.0, 3.0, 3.0, 3.0, 15.0, 3.0],
+  List.filled(6, F32(1)),
+  List.filled(6, F32(2)),
+]
+
+fn steps_of(plan: Plan) -> List<List<Int>> {
+  plan.loops.map(code => code.steps.map(step => Int(step)))
 }
 
-test "and so it is within a limit" {
+// Values 2 and 3 are both raw - dark.
+fn subtracted_twice() -> Program {
+  var p = Program()
+  (raw, dark) = (p.input(2, 3), p.input(2, 3))
+  for _ in 0..2 { _ = p.subtract(raw, dark) }
+  p
+}
+
+test "a twin's readers use the earlier result, and the program as written keeps both" {
+  var p = subtracted_twice()
+  p.output(p.multiply(Value(2), Value(3)))
+  (plan, unfused) = (fusion.fuse(p), fusion.unfused(p))
+  expect steps_of(plan) == [[2, 4]] and (plan.left_out, plan.repeats) == (1, 0)
+  expect fusion.run(plan, pixels[..2]) == [[4.0, 4.0, 4.0, 4.0, 196.0, 4.0]]
+  expect plan.before == Cost { loops: 3, traffic_bytes: 216, peak_bytes: 72 }
+  expect steps_of(unfused) == [[2], [3], [4]] and (unfused.left_out, unfused.repeats) == (0, 0)
+}
+
+test "a whole calculation can be the twin of another" {
+  var p = Program()
+  (raw, dark, flat) = (p.input(2, 3), p.input(2, 3), p.input(2, 3))
+  results = List.filled_by(2, _ => {
+    even = p.divide(p.subtract(raw, dark), flat)
+    p.subtract(even, p.mean(even))
+  })
+
+  p.output(p.add(results[0], results[1]))
+  plan = fusion.fuse(p)
+  expect plan.before == Cost { loops: 11, traffic_bytes: 536, peak_bytes: 76 }
+  expect (plan.left_out, plan.after.loops, plan.after.traffic_bytes) == (5, 3, 160)
+  expect fusion.run(plan, pixels) == [[-2.0, -2.0, -2.0, -2.0, 10.0, -2.0]]
+}
+
+test "steps that are only nearly the same aren't twins" {
+  var p = Program()
+  (raw, dark) = (p.input(2, 3), p.input(2, 3))
+  (across, down) = (Tap { down: 0, right: 1, weight: 0.5 }, Tap { down: 1, right: 0, weight: 2.0 })
+  corner = Window { top: 0, left: 0, shape: Shape { rows: 2, columns: 2 } }
+  (a, b) = match each(0..6) {
+    0 => (p.add(raw, dark), p.add(dark, raw))
+    1 => (p.multiply(raw, p.constant(2.0)), p.multiply(raw, p.constant(3.0)))
+    2 => (p.shift(raw, 0, 1), p.shift(raw, 1, 0))
+    3 => (p.emit(:filter(raw, [across, down])), p.emit(:filter(raw, [down, across])))
+    4 => (p.emit(:crop(raw, corner)), p.emit(:crop(raw, Window { ..corner, left: 1 })))
+    else => (p.sum(raw), p.sum(raw, :each_row))
+  }
+
+  p.output(p.add(a, b))
+  expect fusion.fuse(p).left_out == 0
+}
+
+test "twins that are outputs each have a buffer" {
+  var p = subtracted_twice()
+  for output in [2, 3] { p.output(Value(output)) }
+  plan = fusion.fuse(p)
+  expect plan.outputs[0].buffer != plan.outputs[1].buffer
+  expect (plan.left_out, plan.repeats) == (0, 0)
+  light: List<F32> = [2.0, 2.0, 2.0, 2.0, 14.0, 2.0]
+  expect fusion.run(plan, pixels[..2]) == [light, light]
+}
+
+test "a step that no output needs is neither used nor counted as left out" {
+  var p = subtracted_twice()
+  needed = each(2, 3)
+  p.output(p.sum(Value(needed)))
+  plan = fusion.fuse(p)
+  expect steps_of(plan) == [[needed, 4]] and plan.left_out == 0
+}
+
+test "a helper that's called for every exposure is run once" {
+  plan = fusion.fuse(helpers.program(:plain, 4096, 200))
+  expect (plan.before.loops, plan.before.traffic_bytes) == (1_599, 214_547_041_408)
+  expect (plan.left_out, plan.repeats) == (995, 0)
+  expect plan.after.traffic_bytes / image == 207 and plan.after.peak_bytes / image == 2
+}
+
+test "within a limit, it's still run for every one" {
   plan = fusion.fuse_within(helpers.program(:levelled, 4096, 200), 3 * image)
   expect plan.before.loops == 2_599 and plan.after.traffic_bytes / image == 2_599
+}
+
+test "leaving out twins changes no pixel, and never costs traffic or another image" (seed: u32) {
+  var rng = random.new(seed)
+  shape = Shape { rows: rng.between(1, 5), columns: rng.between(1, 5) }
+  program = samples.with_twins(edit rng, shape, rng.below(60))
+  (plan, whole) = (fusion.fuse(program), Fused(program).whole)
+  expect audit(plan) == plan.after and plan.before == fusion.unfused(program).after
+  expect plan.after.traffic_bytes <= whole.after.traffic_bytes
+  expect plan.after.peak_bytes <= whole.after.peak_bytes + shape.bytes() / 2
+  expect plan.repeats == 0 and whole.left_out == 0
+  check_steps(program, plan)
+
+  inputs = samples.odd_inputs(edit rng, program)
+  expect model.bits(fusion.run(plan, inputs)) == model.bits(model.outputs(program, inputs))
 }
