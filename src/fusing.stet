@@ -29,7 +29,12 @@ fn lean_plan(program: Program, choices: [Program], whole: Plan) -> Plan? {
   if choices.is_empty() { return none }
 
   image_bytes = planner.image_bytes_of(program, needed_steps(program))
+  held = planner.least_held(program, image_bytes)
   for version in choices {
+    // Merging results that pile up takes quadratic time, and wouldn't do away with them.
+    extra = planner.least_held(version, image_bytes) - held
+    if extra / planner.many_images >= image_bytes { continue }
+
     (merged, _) = planner.best_schedule(version)
     cost =
       forecast.cost_of(version, merged.loops) else panic("only repeats add to a program's bytes")

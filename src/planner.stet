@@ -15,9 +15,7 @@ pub fn best_schedule(program: Program) -> (Schedule, Cost) {
 
   steps = needed_steps(program)
   image_bytes = image_bytes_of(program, steps)
-
-  // An image more or less is within what merging itself may change.
-  proposal = reordering.propose(program, steps, margin: image_bytes + image_bytes / 2)
+  proposal = reordering.propose(program, steps, margin_for(image_bytes))
   own = merging.merge_steps(program, steps, patience: patience_given(proposal))
   if proposal is some(promising) and is_worth_merging(promising, own, image_bytes) {
     reordered = Reordered(program, promising.order)
@@ -30,6 +28,17 @@ pub fn best_schedule(program: Program) -> (Schedule, Cost) {
 
   (own.schedule, own.before)
 }
+
+// About how many bytes the better of the two orders holds, before any merging.
+pub fn least_held(program: Program, image_bytes: Int) -> Int {
+  steps = needed_steps(program)
+  as_written = baseline.measure(program, steps).peak_bytes
+  proposal = reordering.propose(program, steps, margin_for(image_bytes)) else return as_written
+  min(as_written, proposal.most_held)
+}
+
+// An image more or less is within what merging itself may change.
+fn margin_for(image_bytes: Int) -> Int { image_bytes + image_bytes / 2 }
 
 pub fn image_bytes_of(program: Program, steps: [Value]) -> Int {
   usual_bytes(steps, step => program.shape(step).bytes())
@@ -60,7 +69,7 @@ fn patience_given(proposal: Proposal?) -> Int {
 }
 
 // More than one exposure's own work is likely to hold.
-const many_images = 64
+pub const many_images = 64
 
 // If the new order holds many images, it's because they're all needed later. Merging it would be
 // slow, and wouldn't do away with them.

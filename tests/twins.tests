@@ -3,6 +3,8 @@
 import fusion { Cost, Instruction, Plan, Program, Shape, Tap, Value, Window }
 import random
 import ../bench/helpers
+import ../bench/revisiting { Sum }
+import ../bench/shuffling { shuffled }
 import ../src/fusing { Fused }
 import ./audit { audit, check_steps }
 import ./model
@@ -95,6 +97,61 @@ test "a helper that's called for every exposure is run once" {
   expect (plan.before.loops, plan.before.traffic_bytes) == (1_599, 214_547_041_408)
   expect (plan.left_out, plan.repeats) == (995, 0)
   expect plan.after.traffic_bytes / image == 207 and plan.after.peak_bytes / image == 2
+}
+
+test "and so it is in any order" (seed: u32) {
+  var rng = random.new(seed)
+  plan = fusion.fuse(shuffled(edit rng, helpers.program(:plain, 4096, 20)))
+  expect plan.left_out == 95 and plan.after.traffic_bytes / image == 27
+}
+
+test "exposures that are calibrated twice don't pile up, and still share their gain" (seed: u32) {
+  var rng = random.new(seed)
+  exposures = rng.between(4, 70)
+  job = helpers.program(:recalibrated, 4096, exposures)
+  plan = fusion.fuse(if rng.chance(0.5) { job } else { shuffled(edit rng, job) })
+  expect plan.after.peak_bytes / image == 2 and plan.left_out == 5 * (2 * exposures - 1)
+}
+
+// Each of 20 exposures divides the flat by its mean, and is stacked at each of these shifts.
+// Holding that gain would take another image, so its twins stay.
+fn left_out_with_shifts(shifts: [i32]) -> Size {
+  var p = Program(), stack = Sum {}
+  flat = p.input(4096, 4096)
+  for _ in 0..20 {
+    even = p.divide(p.input(4096, 4096), p.divide(flat, p.mean(flat)))
+    stars = p.subtract(even, p.mean(even))
+    for right in shifts { stack.add(edit p, p.shift(stars, 1, right)) }
+  }
+
+  p.output(stack.total())
+  plan = fusion.fuse(p)
+  expect plan.after.peak_bytes / image == Fused(p).whole.after.peak_bytes / image
+  plan.left_out
+}
+
+test left_out_with_shifts {
+  [1, 2] => 38  // The flat's later sums and means.
+  [1, 1] => 58  // Those, and each second shift.
+  [1]    => 0   // The peak as written has no room for the mean.
+}
+
+test "a twin stays if holding even one number would pass the peak as written" {
+  var p = Program()
+  raw = p.input(4096, 4096)
+  shifted = p.shift(p.subtract(raw, p.sum(raw)), 1, 1)
+  p.output(p.divide(p.sum(p.shift(p.shift(shifted, 1, 1), 1, 1)), p.sum(raw)))
+  plan = fusion.fuse(p)
+  expect (plan.before.peak_bytes, plan.after.peak_bytes, plan.left_out) == (2 * image, 2 * image, 0)
+}
+
+test "a twin stays if storing and reading its result would take more traffic" {
+  var p = Program()
+  raw = p.input(4096, 4096)
+  level = p.mean(p.multiply(raw, raw))
+  p.output(p.divide(p.multiply(raw, raw), level))
+  plan = fusion.fuse(p)
+  expect plan.left_out == 0 and plan.after.traffic_bytes / image == 3
 }
 
 test "within a limit, it's still run for every one" {
