@@ -63,7 +63,7 @@ pub fn fuse_within(program: Program, limit_bytes: Int) -> Plan fails LimitTooLow
       and baseline.is_cost_of(program, schedule.needed_steps(program), result.before)
   }
 
-  limits.fit(program, fuse(program), limit_bytes)
+  limits.fit(program, Fused(program), limit_bytes)
 }
 
 // Plans the program as it's written, with a loop and a new buffer for each step.

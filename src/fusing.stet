@@ -11,16 +11,17 @@ import ./schedule { needed_steps }
 import ./versions
 
 // `whole` has every twin, and `lean` leaves some out, if that's worthwhile.
-pub data Fused { whole: Plan, lean: Plan? }
+pub data Fused { whole: Plan, lean: Plan?, versions: List<Program> }
 
 pub fn Fused.new(program: Program) -> Fused {
   (merged, before) = planner.best_schedule(program)
   whole = plans.assemble(program, merged, buffers.with_reuse(program, merged), before)
-  Fused { lean: lean_plan(program, versions.of(program), whole), whole }
+  choices = versions.of(program)
+  Fused { lean: lean_plan(program, choices, whole), whole, versions: choices }
 }
 
 pub fn Fused.best(take self) -> Plan {
-  Fused { whole, lean } = take self
+  Fused { whole, lean, .. } = take self
   lean else whole
 }
 

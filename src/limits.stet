@@ -2,7 +2,8 @@
 
 import ./bytecode { Program }
 import ./cost { Cost }
-import ./options { Search }
+import ./fusing { Fused }
+import ./options { Option, Search }
 import ./plan as plans { Plan }
 
 pub data LimitTooLow { smallest_limit: Int }
@@ -13,26 +14,38 @@ pub LimitTooLow is Shown {
   }
 }
 
-// Takes the program's fused plan, and returns that if it fits.
-pub fn fit(program: Program, take fused: Plan, limit: Int) -> Plan fails LimitTooLow {
-  proved require plans.computes(program, fused.loops, fused.buffers, fused.outputs)
-  claim if fused.after.peak_bytes <= limit { succeeds and identical(result, fused) }
+// Returns the fused plan if that fits.
+pub fn fit(program: Program, take fused: Fused, limit: Int) -> Plan fails LimitTooLow {
+  spec best = (old fused).best()
+
+  claim if best.after.peak_bytes <= limit { succeeds and identical(result, best) }
   claim if succeeds {
     result.after.peak_bytes <= limit
-      and result.before == fused.before
+      and result.before == best.before
       and plans.computes(program, result.loops, result.buffers, result.outputs)
   }
 
-  claim if fails LimitTooLow { smallest_limit } { limit < smallest_limit <= fused.after.peak_bytes }
+  claim if fails LimitTooLow { smallest_limit } { limit < smallest_limit <= best.after.peak_bytes }
 
-  if fused.after.peak_bytes <= limit { return fused }
+  peak = (fused.lean?.after else fused.whole.after).peak_bytes
+  if peak <= limit { return fused.best() }
 
-  search = Search(program, fused)
-  offers =
-    search.options().filter(option => option.cost.traffic_bytes <= fused.before.traffic_bytes)
-  chosen = offers[choose(offers.map(option => option.cost), fused.after.peak_bytes, limit)]
-  plan = plans.with_repeats(program, search.loops(chosen), fused.before)
-  if plan.after != chosen.cost { panic("the plan doesn't cost what was forecast") }
+  // Twins may be cheaper than holding their result, so the program as written is searched too.
+  before = fused.whole.before
+  var searches = fused.versions.map(version => Search(version, fused.whole))
+  searches.push(Search(program, fused.whole))
+  var offers = List<(Size, Option)>()
+  for at, search in searches {
+    for option in search.options() {
+      if option.cost.traffic_bytes <= before.traffic_bytes { offers.push((at, option)) }
+    }
+  }
+
+  // The fused plan with every twin is a choice as well, since it may hold a few totals less.
+  chosen = choose(offers.map(((_, option)) => option.cost) + [fused.whole.after], peak, limit)
+  (at, option) = offers.get(chosen) else return fused.whole
+  plan = plans.with_repeats(searches[at].program, searches[at].loops(option), before)
+  if plan.after != option.cost { panic("the plan doesn't cost what was forecast") }
   plan
 }
 

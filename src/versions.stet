@@ -3,7 +3,7 @@
 
 import ./bytecode { Program, Value, scalar }
 import ./equivalence
-import ./schedule { needed_steps }
+import ./schedule { needed_steps, output_table }
 import ./twins
 
 // Holding one kind of result may cost too much, and that shouldn't keep the twins of the others.
@@ -24,29 +24,61 @@ const choices: List<List<Kind>> = [
 pub fn of(program: Program) -> List<Program> {
   steps = needed_steps(program)
   firsts = twins.find(program, steps) else return []
-  later = steps.filter(step => firsts[step] != step)
-
-  var copies = SideTable<Value, Int>.filled(program.instructions, 1)
-  for twin in later { copies[firsts[twin]] += 1 }
-  few = (copies.items.max() else 1).isqrt()
+  families = families_of(program, steps, firsts)
 
   var selections = List<List<Value>>()
   for kinds in choices {
-    selected = later.filter(twin => {
-      is_common = copies[firsts[twin]] > few
-      kinds.has(kind_of(program.shape(twin) == scalar, is_common))
-    })
-
+    selected = select(program, families, kinds)
     if not selected.is_empty() { selections.push_unique(selected) }
   }
 
   selections.map(selected => without(program, selected, firsts))
 }
 
+// A step and its later twins, if it has any.
+data Family { first: Value, later: List<Value>, kind: Kind }
+
+// Each family comes after those that it reads.
+fn families_of(program: Program, steps: [Value], firsts: SideTable<Value, Value>) -> List<Family> {
+  var later = SideTable<Value, List<Value>>.filled(program.instructions, []), largest = 1
+  for step in steps {
+    if firsts[step] == step { continue }
+    later[firsts[step]].push(step)
+    largest = max(largest, later[firsts[step]].size + 1)
+  }
+
+  // The largest family probably has a step for each exposure, and an exposure's own have a few.
+  few = largest.isqrt()
+  steps.filter(step => firsts[step] == step).map(first => {
+    kind = kind_of(program.shape(first) == scalar, later[first].size + 1 > few)
+    Family { first, later: later[first], kind }
+  })
+}
+
 table kind_of(is_number: Bool, is_common: Bool) -> Kind {
   true  | _     => :number
   false | true  => :common
   false | false => :rare
+}
+
+// Returns the twins that nothing is to read: those of these kinds, and any that only they read.
+fn select(program: Program, families: [Family], kinds: [Kind]) -> List<Value> {
+  is_output = output_table(program)
+  var is_needed = output_table(program), selected = List<Value>()
+  for family in reverse families {
+    // A family's first step is never the one to go, so if it has lost its readers it takes theirs.
+    is_shared = kinds.has(family.kind) or not is_needed[family.first]
+    program.instructions[family.first].each_operand(operand => { is_needed[operand] = true })
+    for twin in family.later {
+      is_replaced = is_shared or not is_needed[twin]
+      if is_replaced { selected.push(twin) }
+      if is_output[twin] or not is_replaced {
+        program.instructions[twin].each_operand(operand => { is_needed[operand] = true })
+      }
+    }
+  }
+
+  selected
 }
 
 fn without(program: Program, selected: [Value], firsts: SideTable<Value, Value>) -> Program {

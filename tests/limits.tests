@@ -2,8 +2,11 @@
 
 import fusion { Cost, LimitTooLow, Plan, Program, Shape, Window }
 import random
+import ../bench/helpers { Recipe }
 import ../bench/revisiting { Sum, Survey, Work, shifts_in_reverse }
 import ../bench/shuffling { shuffled }
+import ../src/fusing { Fused }
+import ../src/limits as fitting
 import ./audit { audit, check_steps }
 import ./model
 import ./rounds
@@ -156,6 +159,10 @@ fn check_limits(edit rng: random.Rng, program: Program) {
   peak = fused.after.peak_bytes
   expect figure <= peak and refusal_of(program, figure - 1) == figure
   expect fusion.listing(fusion.fuse_within(program, peak)) == fusion.listing(fused)
+
+  // No lower limit could be met by keeping every twin.
+  with_twins = Fused { ..Fused(program), lean: none, versions: [] }
+  expect fitting.fit(program, with_twins, figure - 1) fails LimitTooLow { .. }
   if figure == peak { return }
 
   inputs = samples.odd_inputs(edit rng, program)
@@ -180,6 +187,21 @@ test "any program gets a right answer for any limit" (seed: u32) {
   var rng = random.new(seed)
   shape = Shape { rows: rng.between(1, 5), columns: rng.between(1, 5) }
   program = samples.program(edit rng, shape, rng.below(150))
+  check_limits(edit rng, program)
+}
+
+test "and so does one that's full of twins" (seed: u32) {
+  set_time_limit(120s)
+  var rng = random.new(seed)
+  shape = Shape { rows: rng.between(1, 5), columns: rng.between(1, 5) }
+  program = samples.with_twins(edit rng, shape, rng.below(80))
+  check_limits(edit rng, program)
+}
+
+test "and a job that's put together from helpers" (seed: u32, recipe: Recipe) {
+  set_time_limit(120s)
+  var rng = random.new(seed)
+  program = shuffled(edit rng, helpers.program(recipe, 5, rng.between(2, 8)))
   check_limits(edit rng, program)
 }
 

@@ -154,9 +154,23 @@ test "a twin stays if storing and reading its result would take more traffic" {
   expect plan.left_out == 0 and plan.after.traffic_bytes / image == 3
 }
 
-test "within a limit, it's still run for every one" {
+test "within a limit, a plan may both leave out twins and repeat steps" {
   plan = fusion.fuse_within(helpers.program(:levelled, 4096, 200), 3 * image)
-  expect plan.before.loops == 2_599 and plan.after.traffic_bytes / image == 2_599
+  expect plan.before.loops == 2_599 and plan.repeats > 0 and plan.left_out == 995
+  expect plan.after.traffic_bytes <= 420 * image and plan.after.peak_bytes <= 3 * image
+}
+
+test "a limit that only the plan with every twin fits is still accepted" {
+  var p = Program()
+  (raw, edge) = (p.input(4096, 4096), p.input(4096, 4096))
+  shifted = p.shift(raw, 1, 1)
+  biases = [p.sum(edge, :each_row), p.sum(edge, :each_row)]
+  for bias in reverse biases { p.output(p.subtract(shifted, bias)) }
+  p.output(raw)
+
+  (fused, tight) = (fusion.fuse(p), fusion.fuse_within(p, 3 * image))
+  expect (fused.after.peak_bytes, fused.left_out) == (3 * image + 4 * 4096, 1)
+  expect (tight.after.peak_bytes, tight.left_out, tight.repeats) == (3 * image, 0, 0)
 }
 
 test "leaving out twins changes no pixel, and never costs traffic or another image" (seed: u32) {
