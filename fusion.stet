@@ -63,6 +63,10 @@ pub fn fuse_within(program: Program, limit_bytes: Int) -> Plan fails LimitTooLow
       and baseline.is_cost_of(program, schedule.needed_steps(program), result.before)
   }
 
+  claim if fuse(program).after.peak_bytes <= limit_bytes {
+    succeeds and identical(result, fuse(program))
+  }
+
   limits.fit(program, Fused(program), limit_bytes)
 }
 

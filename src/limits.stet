@@ -18,6 +18,7 @@ pub LimitTooLow is Shown {
 pub fn fit(program: Program, take fused: Fused, limit: Int) -> Plan fails LimitTooLow {
   spec best = (old fused).best()
 
+  proved require fused.is_for(program)
   claim if best.after.peak_bytes <= limit { succeeds and identical(result, best) }
   claim if succeeds {
     result.after.peak_bytes <= limit
@@ -30,23 +31,42 @@ pub fn fit(program: Program, take fused: Fused, limit: Int) -> Plan fails LimitT
   peak = (fused.lean?.after else fused.whole.after).peak_bytes
   if peak <= limit { return fused.best() }
 
-  // Twins may be cheaper than holding their result, so the program as written is searched too.
-  before = fused.whole.before
+  // The fused plan with every twin is a choice as well, since it may hold a few totals less.
+  searches = searches_for(program, fused)
+  offers = offers_from(searches, fused.whole.before)
+  chosen = choose(offers.map(offer => offer.option.cost) + [fused.whole.after], peak, limit)
+  Offer { search, option } = offers.get(chosen) else return fused.whole
+
+  version = fused.versions.get(search) else program
+  plan = plans.with_repeats(version, searches[search].loops(option), fused.whole.before)
+  if search < fused.versions.size {
+    proof plans.computes_original(program, version, plan)
+  }
+
+  if plan.after != option.cost { panic("the plan doesn't cost what was forecast") }
+  plan
+}
+
+// One for each version, and then one with every twin, since those may need less room than a result
+// that's held for them.
+fn searches_for(program: Program, fused: Fused) -> List<Search> {
   var searches = fused.versions.map(version => Search(version, fused.whole))
   searches.push(Search(program, fused.whole))
-  var offers = List<(Size, Option)>()
+  searches
+}
+
+data Offer { search: Size, option: Option }
+
+fn offers_from(searches: [Search], before: Cost) -> List<Offer> {
+  var offers = List<Offer>()
   for at, search in searches {
     for option in search.options() {
-      if option.cost.traffic_bytes <= before.traffic_bytes { offers.push((at, option)) }
+      if option.cost.traffic_bytes > before.traffic_bytes { continue }
+      offers.push(Offer { search: at, option })
     }
   }
 
-  // The fused plan with every twin is a choice as well, since it may hold a few totals less.
-  chosen = choose(offers.map(((_, option)) => option.cost) + [fused.whole.after], peak, limit)
-  (at, option) = offers.get(chosen) else return fused.whole
-  plan = plans.with_repeats(searches[at].program, searches[at].loops(option), before)
-  if plan.after != option.cost { panic("the plan doesn't cost what was forecast") }
-  plan
+  offers
 }
 
 // Returns the position of the cost with the least traffic, of those that fit.

@@ -32,7 +32,7 @@ const trial_images = 4
 const patience_per_step = 128
 
 pub type Search {
-  pub readonly program: read Program,
+  program: read Program,
   steps: List<Value>,
   orders: List<List<Int>>,
   image_bytes: Int,

@@ -7,6 +7,7 @@ import ./bytecode { Program, Shape, Value }
 import ./checks
 import ./cost { Cost }
 import ./dataflow
+import ./equivalence
 import ./loop_code { Loop }
 import ./meaning
 import ./repeats { Expanded }
@@ -33,6 +34,7 @@ pub type Plan {
   pub readonly repeats: Size,
 }
   claim @before.loops - @left_out + @repeats == @loops.sum(code => Int(code.steps.size))
+  claim @before.loops - @left_out == different_steps(@loops)
   claim cost.is_cost_of(@loops, @buffers, @after)
   claim @after.peak_bytes <= @before.peak_bytes and @after.traffic_bytes <= @before.traffic_bytes
 
@@ -49,6 +51,15 @@ pub type Plan {
   claim every at, output in @outputs {
     every earlier in 0..at { @outputs[earlier].buffer != output.buffer }
   }
+
+// How many steps the loops list, if each is only counted the first time.
+spec fn different_steps(loops: [Loop]) -> Int { count_once(loops.flat_map(code => code.steps)) }
+
+spec fn count_once(steps: [Value]) -> Int {
+  last = steps.last() else return 0
+  earlier = steps[..steps.size - 1]
+  count_once(earlier) + Int(not earlier.has(last))
+}
 
 // Whether running the loops leaves each of the program's outputs in its buffer, bit for bit,
 // whatever the inputs are, and whatever the buffers held when they were allocated.
@@ -70,6 +81,15 @@ pub spec fn computes(
       }
     }
   }
+}
+
+// Loops that were checked against a version without some twins are right for the caller's program.
+pub proof fn computes_original(program: Program, version: Program, plan: Plan) {
+  require equivalence.has_same_results(program, version)
+  require computes(version, plan.loops, plan.buffers, plan.outputs)
+  claim computes(program, plan.loops, plan.buffers, plan.outputs)
+
+  unfold equivalence.has_same_results(program, version)
 }
 
 // Makes a plan with no repeats. It panics if the pass has proposed one that breaks a rule.
@@ -115,7 +135,7 @@ pub fn with_repeats(program: Program, steps: [List<Value>], before: Cost) -> Pla
   placement = buffers.with_reuse(expanded.program, expanded.schedule)
   check_proposal(expanded.program, expanded.schedule, placement)
 
-  // The code is checked against the caller's own program, so the expansion isn't taken on trust.
+  // The code is checked against the program that was given, so the expansion isn't taken on trust.
   loops = expanded.write_loops(placement)
   outputs = outputs_in(expanded.program, placement)
   if outputs.size != program.outputs.size { panic("an output is missing") }
@@ -166,12 +186,20 @@ fn measured(
 }
 
 fn count_different_steps(program: Program, loops: [Loop]) -> Size {
-  var is_listed = SideTable<Value, Bool>.filled(program.instructions, false)
-  for code in loops {
-    for step in code.steps { is_listed[step] = true }
+  claim result == different_steps(loops)
+
+  steps = loops.flat_map(code => copy code.steps)
+  var is_seen = SideTable<Value, Bool>.filled(program.instructions, false), count = 0
+  for at, step in steps {
+    invariant count == count_once(steps[..at])
+    invariant every value: Value {
+      if is_seen.get(value) is some(is_marked) { is_marked == steps[..at].has(value) }
+    }
+
+    if not replace(edit is_seen[step], true) { count += 1 }
   }
 
-  is_listed.items.count(is_marked => is_marked)
+  count
 }
 
 fn check_proposal(program: Program, schedule: Schedule, placement: Placement) {

@@ -22,6 +22,8 @@ const choices: List<List<Kind>> = [
 
 // Returns the different versions that those give. A program without twins has none.
 pub fn of(program: Program) -> List<Program> {
+  claim every version in result { equivalence.has_same_results(program, version) }
+
   steps = needed_steps(program)
   firsts = twins.find(program, steps) else return []
   families = families_of(program, steps, firsts)
@@ -82,6 +84,8 @@ fn select(program: Program, families: [Family], kinds: [Kind]) -> List<Value> {
 }
 
 fn without(program: Program, selected: [Value], firsts: SideTable<Value, Value>) -> Program {
+  claim equivalence.has_same_results(program, result)
+
   version = rewrite(program, selected, firsts) catch _ { panic("twins have the same shape") }
   if not equivalence.check(program, version, firsts) { panic("a step reads what isn't a twin") }
   version

@@ -16,7 +16,7 @@ spec fn World.is_for(self, program: Program) -> Bool {
   every value in 0..program.instructions.size { is_result(program, @inputs, @images, value) }
 }
 
-spec fn is_result(program: Program, inputs: [List<F32>], images: [Image], value: Int) -> Bool {
+pub spec fn is_result(program: Program, inputs: [List<F32>], images: [Image], value: Int) -> Bool {
   image = images.get(value) else return false
   if image.shape != shape_of(program, value) or image.pixels.size != image.shape.pixels() {
     return false
@@ -31,7 +31,7 @@ spec fn is_result(program: Program, inputs: [List<F32>], images: [Image], value:
   }
 }
 
-proof fn results_are_kept(program: Program, inputs: [List<F32>], count: Int, value: Int) {
+pub proof fn results_are_kept(program: Program, inputs: [List<F32>], count: Int, value: Int) {
   require meaning.are_inputs(program, inputs), 0 <= value < count <= program.instructions.size
   decreases count
   claim is_result(program, inputs, meaning.results(program, inputs, count), value)
