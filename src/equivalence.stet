@@ -34,8 +34,6 @@ pub fn check(program: Program, version: Program, firsts: SideTable<Value, Value>
   }
 
   for at, instruction in program.instructions {
-    invariant every done in 0..at { is_checked_at(program, version, firsts.items, done) }
-
     if not is_like_first(program, firsts, Value(at)) { return false }
     if not are_alike(instruction, version.instructions[at], firsts) { return false }
   }

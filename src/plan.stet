@@ -88,8 +88,6 @@ pub proof fn computes_original(program: Program, version: Program, plan: Plan) {
   require equivalence.has_same_results(program, version)
   require computes(version, plan.loops, plan.buffers, plan.outputs)
   claim computes(program, plan.loops, plan.buffers, plan.outputs)
-
-  unfold equivalence.has_same_results(program, version)
 }
 
 // Makes a plan with no repeats. It panics if the pass has proposed one that breaks a rule.
@@ -191,7 +189,6 @@ fn count_different_steps(program: Program, loops: [Loop]) -> Size {
   steps = loops.flat_map(code => copy code.steps)
   var is_seen = SideTable<Value, Bool>.filled(program.instructions, false), count = 0
   for at, step in steps {
-    invariant count == count_once(steps[..at])
     invariant every value: Value {
       if is_seen.get(value) is some(is_marked) { is_marked == steps[..at].has(value) }
     }

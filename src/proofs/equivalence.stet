@@ -94,8 +94,6 @@ proof fn twins_match(
     } by {
       same_pixel(program, twin, program, first, firsts, images, at)
     }
-
-    prove identical(images[twin], images[first])
   }
 }
 
@@ -119,10 +117,7 @@ proof fn same_results(
   (images, last) = (results(program, inputs, count - 1), count - 1)
   same_results(program, version, firsts, inputs, last)
   twins_match(program, version, firsts, inputs, last, last)
-  prove is_checked_at(program, version, firsts, last)
-  prove (program.instructions[last] is :input(_)) == (version.instructions[last] is :input(_)) by {
-    unfold is_alike(program.instructions[last], version.instructions[last], firsts)
-  }
+  prove (program.instructions[last] is :input(_)) == (version.instructions[last] is :input(_))
 
   prove every at in 0..shape_of(program, last).pixels() {
     identical(result_pixel(program, images, last, at), result_pixel(version, images, last, at))
