@@ -43,6 +43,18 @@ pub fn two_passes(exposures: Size) -> Program {
   p
 }
 
+// Every exposure is calibrated twice, far apart. Reusing the first results would hold them all.
+pub fn distant_twins(exposures: Size) -> Program {
+  var p = Program()
+  dark = p.input(side, side)
+  raws = List.filled_by(exposures, _ => p.input(side, side))
+  level = stack(edit p, raws.map(raw => p.mean(p.subtract(raw, dark))))
+  var sum = p.constant(0.0)
+  for raw in raws { sum = p.add(sum, p.divide(p.subtract(raw, dark), level)) }
+  p.output(sum)
+  p
+}
+
 fn stack(edit p: Program, frames: [Value]) -> Value {
   var sum = frames[0]
   for frame in frames[1..] { sum = p.add(sum, frame) }

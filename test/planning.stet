@@ -2,6 +2,8 @@
 
 import fusion { Program }
 import random
+import ../bench/helpers
+import ../bench/programs
 import ../bench/revisiting { Survey }
 import ../bench/shuffling { shuffled }
 import ../bench/stacking
@@ -54,7 +56,19 @@ fn check_limited(label: Str, program: Program, images: Int) {
   }
 }
 
+fn check_twins() {
+  program = helpers.program(:plain, 4096, 3_000)
+  check_time("a helper for every exposure", program, limit: 1s)
+  left_out = fusion.fuse(program).left_out
+  if left_out != 14_995 { panic("{left_out} of the helper's steps were left out") }
+
+  // Trying to merge this without its twins would take a hundred times as long.
+  check_time("twins that have to stay", programs.distant_twins(16_000), limit: 2s)
+}
+
 fn main() {
+  check_twins()
+
   for level in [Level.mean, :clipped_mean] {
     for product in Product.all { check_growth(level, product) }
   }
