@@ -1,7 +1,7 @@
 # Notes
 
 ## Open questions
-None.
+- Should `fuse` spend an image of memory to leave out twins, where rule 6 allows it? For now it doesn't, since memory comes before traffic. So a shared result, such as a smoothed flat, may still be computed for every exposure.
 
 ## Rules that must always hold
 1. Fusing, reordering, repeating and leaving out twins never change a pixel of my results, or which output is which, whatever my limit.
@@ -23,9 +23,12 @@ None.
 - A step that no output needs is dropped. It doesn't count before, after or as left out, and is no one's twin.
 - Two steps are twins if they have the same operation, the same taps, window or span, and the same operands in the same order. Operands that are twins count as the same, and so do constants and weights with the same bits. Two inputs never do.
 - Twins are left out with or without a limit, though not every one has to go. One that's left out is in no loop, and its readers use an earlier twin's result. One that stays isn't a repeat.
+- The earliest twin always stays, and so does one that's an output. Every NaN counts as having the same bits.
+- Without a limit, twins are left out only if that adds no traffic, and at most half an image to the peak, compared with fusing them all.
+- Leaving out twins never raises the smallest limit that's accepted.
 - Without a limit, no step is repeated.
 - If the fused plan fits a limit, that's the plan, even if repeats would have less traffic. A peak equal to the limit fits.
-- Otherwise any step may be repeated, with the same operation, operands and number, except a total of a whole image. A step that's computed three times is two repeats.
+- Otherwise any step may be repeated, with the same operation, operands and number each time, except a total of a whole image. A step that's computed three times is two repeats.
 - A refusal gives the smallest limit that's accepted. That depends only on the program, and is never above the fused peak. Every limit from it upward is accepted, and every one below it is refused.
 - That figure doesn't grow with the number of exposures, apart from their totals, if each can be rebuilt from its inputs in a few steps. Rule 6 comes first, and README.md says what can't be made small.
 - A plan isn't offered if the program's bytes, with its repeats written out, would no longer fit in an Int.

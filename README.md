@@ -2,8 +2,9 @@
 
 A Stet package that merges whole-image operations into shared loops and reuses dead buffers, so a
 long calculation needs few full-size temporaries. It takes array bytecode, and returns loop code and
-a buffer plan, with the memory traffic and peak bytes before and after. Given a memory limit, it can
-also compute results again instead of holding them.
+a buffer plan, with the memory traffic and peak bytes before and after. If you've written the same
+step twice, it can use the result that it already has. Given a memory limit, it can also compute
+results again instead of holding them.
 
 ## Using it
 
@@ -98,7 +99,7 @@ memory, `fuse` finishes with each exposure before it begins the next. So 1,000 e
 calibrated, shifted and stacked a stage at a time need 2 images, and not 1,001. No addition is
 regrouped, values keep their numbers, and `before` and `unfused` describe the program as you wrote it.
 
-`fuse` computes nothing twice, so without a limit some work **still needs an image for every exposure:**
+`fuse` repeats no step, so without a limit some work **still needs an image for every exposure:**
 - Each calibrated image is used again after something that needs them all, such as the average of
   their means, or the per-pixel mean and spread that a clipped stack compares them with.
 - Two stacks take the same images in different orders.
@@ -119,6 +120,43 @@ are by one more image. These are for shuffled random jobs of up to four stacks:
 
 If each exposure is given quite different work, it's about 2%, and a miss can be much larger. Writing
 such a job an exposure at a time avoids that, since a new order is never used at a higher peak.
+
+## Twins
+
+Two steps are twins if they have the same operation, the same taps, window or span, and the same
+operands in the same order.
+- Operands that are twins count as the same, so a whole calculation can be the twin of another.
+- Constants and weights are the same if their bits are. So 0 and -0 differ, though every NaN is alike.
+- Two inputs are never the same. Nor are `a + b` and `b + a`, or filters with their taps in different
+  orders.
+- A step that no output needs is dropped, and is no one's twin.
+
+`fuse` and `fuse_within` leave twins out by themselves. One that's left out is in no loop, and its
+readers use the earliest twin's result. Inputs, outputs and values keep their numbers.
+`plan.left_out` counts those steps, so the loops list `before.loops - left_out + repeats` in all.
+`before` and `unfused` describe the program as you wrote it, twins and all.
+
+The first job in [bench/helpers.stet](bench/helpers.stet) smooths the flat field and divides it by its
+mean for each of 200 exposures. 995 steps are left out, and its traffic is 207 images, not 1,795.
+
+A result that's used again may have to be stored and held, so **a twin stays** in these cases, and
+isn't counted as a repeat:
+- It's the earliest, or it's an output, which needs a buffer of its own.
+- The peak would pass `before`, even by one number.
+- The peak would be more than half an image above that of fusing with every twin. So exposures that
+  you calibrate again for a second pass don't pile up. But that smoothed flat isn't shared either if
+  each exposure also has its mean subtracted and is shifted, since that would take 4 images, not 3.
+- The traffic would be higher than with every twin, as when `raw * raw` is needed in two loops.
+- Before any merging, 64 or more extra images would be held. `fuse` doesn't try that, as it's slow.
+
+Twins aren't judged one at a time, so **one may stay because another of its kind has to.** The kinds
+are single numbers, arrays that are written many times, and arrays that are written a few times.
+"Many" is more than the square root of the most that any step is written. `fuse` takes the first of
+these that works: all three kinds, the numbers and the many, the numbers and the few, or just the
+numbers.
+
+If the fused plan doesn't fit a limit, each of those is searched, and so is keeping every twin. You
+get the plan with the least traffic that fits, so leaving out twins never raises the smallest limit.
 
 ## Planning within a limit
 
@@ -199,7 +237,9 @@ The smallest limit is the least that this planner finds. Some work **still can't
 - `fuse_within` returns exactly the plan from `fuse` if that fits. A refusal's figure is at most that
   plan's peak. No limit from the figure upward is refused, and no lower one is accepted or gets a
   different figure.
-- `plan.repeats` is how many more steps the loops list than `before` has.
+- The loops list exactly as many steps as `before` has, less `plan.left_out`, plus `plan.repeats`.
+  `left_out` is how many fewer different steps they list than `before` has.
+- The plan from `fuse` never has more traffic than the one that it makes with every twin.
 - `allocations()` lists each buffer once, before its first loop. `releases()` lists each once, after
   its last, and leaves out the outputs. No two outputs share a buffer.
 - `run` refuses inputs only if their number or a size is wrong, and then always. As it starts each
@@ -213,11 +253,12 @@ The smallest limit is the least that this planner finds. Some work **still can't
 
 **Checked on every call,** by checks that are proved to let no violation through. `fuse`,
 `fuse_within` and `unfused` panic instead of returning a plan that breaks one of these, in whatever
-order its loops run. Pixels are checked against your own program, and for the rules about order and
-buffers, each repeat counts as a step of its own.
+order its loops run. The rule about pixels is about your own program, twins and all. For the rules
+about order and buffers, each repeat counts as a step of its own, and a step uses whichever twin it
+reads in the plan.
 - The loop code gives each output exactly the pixels that the bytecode does, whatever the inputs are
-  and whatever a new buffer happens to hold. So fusing doesn't change a pixel. That's bit for bit,
-  with every NaN alike, for loops that run a pixel at a time as
+  and whatever a new buffer happens to hold. So neither fusing nor leaving out a twin changes a
+  pixel. That's bit for bit, with every NaN alike, for loops that run a pixel at a time as
   [src/meaning.stet](src/meaning.stet) defines. `run` works another way, and is only tested.
 - The loop code only uses a buffer while it's allocated, and as an array of its size. Each output's
   buffer lasts to the end.
@@ -227,7 +268,7 @@ buffers, each repeat counts as a step of its own.
 - Each output, and each result that a later loop reads, has a buffer of its size, which isn't freed
   or overwritten while it's needed.
 - The peak and the traffic are no higher after than before, and the peak is within any limit.
-- A plan with repeats never has a total of a whole image in two loops.
+- A plan with repeats never has a total of a whole image in two loops, though its twin may stay.
 
 **Only tested,** mostly on random programs:
 - Those checks never fail, and nothing else panics or runs forever.
@@ -241,6 +282,9 @@ buffers, each repeat counts as a step of its own.
   [test/memory.stet](test/memory.stet) measures.
 - A plan has no step that isn't needed, no loop computes a step twice, and no statement reads the
   register that it sets. `fuse` and `unfused` report no repeats.
+- Which steps are twins, which of them stay, and that every step that's left out has an earlier twin.
+  `unfused` leaves none out. Leaving them out adds at most half an image to the fused peak, and
+  nothing to the smallest limit.
 - How small a limit is accepted, and how much traffic spare memory saves. Below the fused peak, a
   higher limit never gives more traffic. The fused plan itself may have more than one with repeats.
 - Merging makes exactly the same choices as its plain version, which is kept in tests/, unless
@@ -273,6 +317,9 @@ other averages each pixel without its outliers.
   that needs an image for every exposure. For 10,000 exposures that are each read twice, that's from
   0.2 to 8 seconds. In a random order, 3,000 take up to 7. The slowest random program of 20,000 steps
   that was tried took 17.
+- Looking for twins adds a few percent. A program that has some is planned with all of them, and then
+  up to four more times, so it's never planned faster for leaving them out. The smoothed flat takes
+  50 ms for 3,000 exposures, or up to 0.8 seconds in other orders, and 2.6 seconds for 125,000.
 - `fuse_within` begins with `fuse`, so it's as slow as that on such work. If that plan doesn't fit,
   searching adds about 0.3 seconds for 3,000 exposures, and a few seconds for a million steps. The
   aligned clipped stack of 3,000 takes 0.4 seconds in all, or 2 if it's written a stage at a time,
