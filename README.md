@@ -233,18 +233,19 @@ The smallest limit is the least that this planner finds. Some work **still can't
 **Proved,** for every program:
 - `plan.after` is exact. Its peak is the most that the plan's buffers hold during any loop, and its
   traffic is what the loop code reads and writes, counted as [NOTES.md](NOTES.md) says.
-- So is `plan.before`, for just the steps that an output needs, each with its own loop and array.
-- `fuse_within` returns exactly the plan from `fuse` if that fits. A refusal's figure is at most that
-  plan's peak. No limit from the figure upward is refused, and no lower one is accepted or gets a
-  different figure.
-- The loops list exactly as many steps as `before` has, less `plan.left_out`, plus `plan.repeats`.
-  `left_out` is how many fewer different steps they list than `before` has.
-- The plan from `fuse` never has more traffic than the one that it makes with every twin.
+- `plan.before` is exact too. It counts the steps that an output needs, each with its own loop and
+  array.
+- `fuse_within` returns exactly the plan from `fuse` if that fits.
+- A refusal's figure is the smallest limit that isn't refused, and is at most the fused peak. Every
+  lower limit is refused with that same figure, and no higher one is refused.
+- The loops list `before.loops - left_out` different steps, and `repeats` more in all. That the steps
+  left out are twins is only tested.
+- Leaving out twins never adds traffic to the plan from `fuse`.
 - `allocations()` lists each buffer once, before its first loop. `releases()` lists each once, after
   its last, and leaves out the outputs. No two outputs share a buffer.
-- `run` refuses inputs only if their number or a size is wrong, and then always. As it starts each
-  loop, its buffers have no more pixels than the reported peak allows. The number of partial totals
-  that it keeps has a limit that doesn't depend on the size of the image.
+- `run` refuses inputs if their number or a size is wrong, and for no other reason.
+- As `run` starts each loop, its buffers have no more pixels than the reported peak allows. The number
+  of partial totals that it keeps has a limit that doesn't depend on the size of the image.
 - `emit` gives each result the right shape, and refuses shapes and windows that don't fit. It
   refuses a valid instruction only as `too_many_bytes`, and where that limit falls is only tested.
 - `output` adds the value that it's given, or a copy of it.
@@ -252,23 +253,21 @@ The smallest limit is the least that this planner finds. Some work **still can't
   later one.
 
 **Checked on every call,** by checks that are proved to let no violation through. `fuse`,
-`fuse_within` and `unfused` panic instead of returning a plan that breaks one of these, in whatever
-order its loops run. The rule about pixels is about your own program, twins and all. For the rules
-about order and buffers, each repeat counts as a step of its own, and a step uses whichever twin it
-reads in the plan.
-- The loop code gives each output exactly the pixels that the bytecode does, whatever the inputs are
-  and whatever a new buffer happens to hold. So neither fusing nor leaving out a twin changes a
-  pixel. That's bit for bit, with every NaN alike, for loops that run a pixel at a time as
+`fuse_within` and `unfused` panic instead of returning a plan that breaks one of these. The loops are
+checked in the order that the plan lists them, so don't run them in another.
+- The loop code gives each output exactly the pixels that your program does, whatever the inputs are
+  and whatever a new buffer happens to hold. So fusing, reordering, repeating and leaving out twins
+  change no pixel. That's bit for bit, with every NaN alike, for loops that run a pixel at a time as
   [src/meaning.stet](src/meaning.stet) defines. `run` works another way, and is only tested.
 - The loop code only uses a buffer while it's allocated, and as an array of its size. Each output's
   buffer lasts to the end.
 - The steps of a loop pass over the same shape, and no loop needs a later one. No step is listed
-  twice, or before one that it uses.
+  twice, unless it's a repeat, or before a result that it reads.
 - A total, or a neighboring pixel, is read only after the loop that computes it has ended.
 - Each output, and each result that a later loop reads, has a buffer of its size, which isn't freed
   or overwritten while it's needed.
 - The peak and the traffic are no higher after than before, and the peak is within any limit.
-- A plan with repeats never has a total of a whole image in two loops, though its twin may stay.
+- A total of a whole image is never repeated in another loop. A twin of it may still stay.
 
 **Only tested,** mostly on random programs:
 - Those checks never fail, and nothing else panics or runs forever.
@@ -282,16 +281,16 @@ reads in the plan.
   [test/memory.stet](test/memory.stet) measures.
 - A plan has no step that isn't needed, no loop computes a step twice, and no statement reads the
   register that it sets. `fuse` and `unfused` report no repeats.
-- Which steps are twins, which of them stay, and that every step that's left out has an earlier twin.
-  `unfused` leaves none out. Leaving them out adds at most half an image to the fused peak, and
-  nothing to the smallest limit.
+- Which steps are twins, and which of them stay. `unfused` leaves none out. Leaving them out adds at
+  most half an image to the fused peak, and nothing to the smallest limit.
 - How small a limit is accepted, and how much traffic spare memory saves. Below the fused peak, a
-  higher limit never gives more traffic. The fused plan itself may have more than one with repeats.
+  higher limit never gives more traffic. But a limit that the fused plan fits may give several times
+  the traffic of a lower one.
 - Merging makes exactly the same choices as its plain version, which is kept in tests/, unless
   it gives up on distant merges.
 - How much gets fused, and how much reordering saves. Both are greedy, so a plan isn't always the best
   one possible.
-- A new order is never used at a higher peak than merging reached in the program's own.
+- Reordering never gives a higher peak than merging the steps in the order that you wrote them.
 - The listing.
 
 ## Speed
