@@ -77,3 +77,78 @@ These follow the rules as they're written, but could hurt.
   mean, with no warning. That could happen where a huge number marks bad pixels.
 - **Another program's value is silently taken for one of this program's.** You've already accepted
   this one, and README.md warns of it.
+
+## 2027-01-08, a second review, of 4bbab38
+
+The sizes, `c` and the times are as above. "By stage" puts each step as early as its operands allow.
+
+### What was tried
+- 27 other kinds of job, such as photometry on small crops, sliding windows, medians, deconvolution
+  and exposures of different sizes. Each was planned in several orders for 50 to 20,000 exposures,
+  stars or rounds. Each was also run, for its time and memory, and on one, three and four cores.
+- Mosaics, and other stacks that each take only some of the exposures.
+- 4,800 random jobs that do the same work on each exposure, with several sizes of array. They were
+  run against the plain model, fused and within four limits from the smallest up.
+- An empty program, the lowest and highest limits, totals of 4.9 billion pixels, loops with thousands
+  of totals, and about 20,000 constants read back from the listing.
+
+None gave a wrong pixel, a panic or an inexact constant.
+
+### Bugs
+
+**1. Light curves that are output a star at a time need an image for every exposure, and their
+smallest limit grows too.**
+- *Input:* Write `c` for every exposure. Then for each star `s` from 0 to 4, and within that for each
+  exposure, output the sum of the 16x16 crop of `c` at (100 * s, 100 * s). Every output is one number.
+- *Right answer:* A peak of at most 2 images and the totals, and a smallest limit no higher. The very
+  same instructions need 1 image, with no repeats, if just the `output` calls go an exposure at a
+  time. Each exposure is worked on alone, and README.md says that any order will do. NOTES.md says
+  that the smallest limit doesn't grow with the exposures if each can be rebuilt in a few steps. Rule
+  6 is no obstacle: for 1,000 exposures the 1-image plan moves 4,000 images, and "before" moves 6,000.
+- *What it did:* As below, so a limit of 8 images is refused even for 50 exposures. 4 or 20 stars give
+  the same figures. 3 stars give the same fused peak, with a smallest limit of 2. A run of 100
+  exposures at 2048x2048 really took 1,685 MB, against 18 MB. By stage, planning is slow too: 27 s
+  for 3,000 exposures and 77 s for 5,000, against 0.6 s with the outputs in the other order.
+
+| Exposures | Fused peak, in images | Smallest limit |
+|-|-|-|
+| 50 | 50 | 15 |
+| 200 | 200 | 29 |
+| 1,000 | 1,000 | 63 |
+| 3,000 | 3,000 | 109 |
+
+**2. A mosaic that's written a tile at a time holds a third or more of its exposures.**
+- *Input:* There are 16 tiles in a 4x4 grid, each with a stack that's an output. Exposure `e` falls on
+  the 2x2 block of tiles whose top left is in row `(e % 9) / 3` and column `e % 3`. Write `c` for every
+  exposure. Then for each tile, a row at a time, add up the `c` that fall on it, each shifted by the
+  tile's (row, column). Or write it by stage.
+- *Right answer:* A peak of at most 19 images, since it's 18 when written an exposure at a time. Each
+  exposure is worked on alone, and every stack takes its exposures first to last, so the aim in
+  NOTES.md applies. README.md gives misses only for up to four stacks, and doesn't warn of one that
+  grows with the exposures when they're treated alike.
+- *What it did:* `fuse` gave a peak of 99 images for 200 exposures, 455 (31 GB) for 1,000 and 1,341
+  for 3,000. It isn't a rare miss: all 27 mosaics of 4x4, 5x5 and 8x8 tiles missed by 21 images or
+  more, with the blocks taken in turn or at random. No 3x3 one did. `fuse_within` accepts 18 images.
+
+**3. Two fading averages need an image for every exposure.** This is like the first review's bug 1,
+but has no `select`.
+- *Input:* For each of 1,000 exposures, `x` is `c - mean(c)` shifted by (1, 1). From a constant 0,
+  `a = a * 0.9 + x` and `b = b * 0.9 + x * x`. The outputs are `a` and `b`. Write every `x` first, then
+  all of `a`, then all of `b`. Or write it by stage.
+- *Right answer:* A peak of at most 5 images, by the same aim. Written an exposure at a time, it's 4.
+- *What it did:* `fuse` gave a peak of 1,001 images.
+
+### For the owner to decide
+- **`run` can take tens of MB more than a limit when the images differ in size.** Exposure `e` of 60
+  has `2048 + e % 37` rows and `2048 + e % 41` columns. Subtract its mean, smooth it, crop it to
+  2048x2048, and stack it and its square. Within 70 MB the peak is 68 MB, but the process grew by
+  103 MB beyond its inputs. Smoothing 200 windows of random sizes took 196 MB for a peak of 132.
+  README.md says to leave room only for the inputs and the registers.
+- **A search for the offset between two images runs mostly on one core.** `a` and `b` are noise with
+  its mean subtracted. Output the sum of `a * shift(b)` for each shift up to 32 pixels either way,
+  down and across. `run` took 103 s, or 8 s if the means are left in. README.md warns that sums which
+  cancel are added again on one core, but here nearly every sum cancels. As 65 programs, one for each
+  row of shifts, it took 50 s.
+- **Compensated sums that are written by stage plan slowly.** Kahan sums of that `x` and of `x * x`
+  took 13 s to fuse for 10,000 exposures and 52 s for 20,000, though the peak is 6 images. An exposure
+  at a time, 20,000 took 3.6 s.
